@@ -55,3 +55,9 @@ pub table Heading | letters: Str | eastward: Span | northward: Span {
 }
 
 pub fn Heading.offset(self) -> Offset { Offset { east: @eastward, north: @northward } }
+
+// The shorter way around, in eighths of a circle.
+pub fn Heading.eighths_to(self, other: Heading) -> Int {
+  apart = (Int(other) - Int(self)).abs()
+  min(apart, 8 - apart)
+}

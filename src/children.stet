@@ -1,0 +1,16 @@
+// The hiders. They're named from the smallest to the largest, so that a player can tell at a
+// glance who can hide whom.
+import ./plain { Spot }
+import ./sight { Figure, Girth }
+
+pub table Child | title: Str | girth: Girth {
+  ada | "Ada" | 3
+  ben | "Ben" | 4
+  cleo | "Cleo" | 5
+  dev | "Dev" | 6
+  elsa | "Elsa" | 7
+  finn | "Finn" | 8
+  gus | "Gus" | 9
+}
+
+pub fn Child.at(self, spot: Spot) -> Figure { Figure { spot, girth: @girth } }

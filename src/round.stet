@@ -1,0 +1,134 @@
+// The rules of a round. In each turn the seeker walks with eyes shut, the free hiders step one at
+// a time from the smallest up, and then the seeker turns and looks.
+import ./children { Child }
+import ./plain { Heading, Spot }
+import ./sight { Figure, Pose, hides }
+
+pub const last_turn = 20
+pub const seeker_paces = 1
+pub const hider_paces = 1
+
+// How far the seeker can turn before a look, in eighths of a circle.
+pub const max_swivel = 2
+
+pub data Hider { child: Child, spot: Spot, is_caught: Bool = false }
+
+pub fn Hider.figure(self) -> Figure { @child.at(@spot) }
+
+// What happens next. A step names its hider by their position in `hiders`.
+pub type Stage = walk | step(Size) | look | over
+
+pub type Refusal = too_far | taken_by(Child) | taken_by_seeker | turns_too_far
+
+pub type Round {
+  pub readonly seeker: Pose,
+  pub readonly hiders: List<Hider>,
+  pub readonly turn: Int = 1,
+  pub readonly stage: Stage = :walk,
+}
+  claim stand_apart(@seeker.spot, @hiders)
+  claim if @stage is :step(at) { at < @hiders.size and not @hiders[at].is_caught }
+  // Once caught, a child stays caught and stands still.
+  claim every method {
+    @hiders.size == (old @hiders).size and every at, before in old @hiders {
+      if before.is_caught { @hiders[at].is_caught and @hiders[at].spot == before.spot }
+    }
+  }
+
+fn stand_apart(seeker: Spot, hiders: [Hider]) -> Bool {
+  every at in 0..hiders.size {
+    hiders[at].spot != seeker and every other in 0..at { hiders[other].spot != hiders[at].spot }
+  }
+}
+
+pub fn Round.new(seeker: Pose, take hiders: List<Hider>) -> Round {
+  require stand_apart(seeker.spot, hiders)
+  require every at in 1..hiders.size { hiders[at - 1].child.girth < hiders[at].child.girth }
+
+  Round { seeker, hiders }
+}
+
+// Only a caught child can be in the way, since a refusal mustn't give a free one away.
+pub fn Round.walk_refusal(self, to: Spot) -> Refusal? {
+  if @seeker.spot.paces_to(to) > seeker_paces { return :too_far }
+  statue = try @hiders.first_where(hider => hider.is_caught and hider.spot == to)
+  :taken_by(statue.child)
+}
+
+// A free hider who's in the way ducks around to the spot that the seeker left.
+pub fn Round.walk(edit self, to: Spot) {
+  require @stage is :walk
+
+  if @walk_refusal(to) is some(refusal) { fail refusal }
+  if @hiders.find_where(hider => hider.spot == to) is some(at) { @hiders[at].spot = @seeker.spot }
+  @seeker.spot = to
+  @stage = next_to_step(@hiders, 0)
+}
+
+pub fn Round.step_refusal(self, at: Size, to: Spot) -> Refusal? {
+  from = @hiders[at].spot
+  if from == to { return none }
+  if from.paces_to(to) > hider_paces { return :too_far }
+  if to == @seeker.spot { return :taken_by_seeker }
+  other = try @hiders.first_where(hider => hider.spot == to)
+  :taken_by(other.child)
+}
+
+// Moves the hider whose go it is.
+pub fn Round.step(edit self, to: Spot) {
+  require @stage is :step(_)
+
+  :step(at) = @stage else panic("the stage is required to be a step")
+  if @step_refusal(at, to) is some(refusal) { fail refusal }
+  @hiders[at].spot = to
+  @stage = next_to_step(@hiders, at + 1)
+}
+
+fn next_to_step(hiders: [Hider], from: Int) -> Stage {
+  for at in from..hiders.size {
+    if not hiders[at].is_caught { return :step(at) }
+  }
+
+  :look
+}
+
+pub fn can_swivel(from: Heading, to: Heading) -> Bool { from.eighths_to(to) <= max_swivel }
+
+// Everyone is cover, whether or not they've been caught.
+pub fn is_seen(seeker: Pose, hiders: [Hider], target: Figure) -> Bool {
+  seeker.has_in_view(target.spot)
+    and not hiders.any(cover => hides(seeker.spot, cover.figure(), target))
+}
+
+pub fn Round.look(edit self, facing: Heading) {
+  require @stage is :look
+
+  claim fails == not can_swivel(old @seeker.facing, facing)
+  claim if succeeds { @seeker == Pose { spot: old @seeker.spot, facing } }
+
+  // A child is caught exactly when they're in view, and nobody blocks the line to them.
+  claim if succeeds {
+    every at, before in old @hiders {
+      @hiders[at].spot == before.spot
+        and @hiders[at].is_caught
+          == (before.is_caught
+            or (@seeker.has_in_view(before.spot) and every cover in old @hiders {
+              not hides(@seeker.spot, cover.figure(), before.figure())
+            }))
+    }
+  }
+
+  if not can_swivel(@seeker.facing, facing) { fail Refusal.turns_too_far }
+  @seeker.facing = facing
+  @hiders = @hiders.map(hider => Hider {
+    ..hider,
+    is_caught: hider.is_caught or is_seen(@seeker, @hiders, hider.figure()),
+  })
+
+  if @turn >= last_turn or @hiders.all(hider => hider.is_caught) {
+    @stage = :over
+  } else {
+    @turn += 1
+    @stage = :walk
+  }
+}

@@ -1,0 +1,27 @@
+// Helpers that set up rounds for the tests.
+import ./children { Child }
+import ./plain { Heading, Spot, middle }
+import ./round { Hider, Round }
+import ./sight { Pose }
+
+pub fn spot(east: Int, north: Int) -> Spot { Spot { east, north } }
+
+pub fn free(child: Child, east: Int, north: Int) -> Hider { Hider { child, spot: spot(east, north) } }
+
+pub fn statue(child: Child, east: Int, north: Int) -> Hider {
+  Hider { ..free(child, east, north), is_caught: true }
+}
+
+// The seeker is in the middle, facing north.
+pub fn scene(take hiders: List<Hider>) -> Round {
+  Round.new(Pose { spot: middle, facing: :north }, hiders)
+}
+
+// Plays a turn up to its look. Everyone stays where they are, but for the steps that are listed.
+pub fn scurry(edit round: Round, steps: [(Child, Spot)]) {
+  round.walk(round.seeker.spot)
+  while round.stage is :step(at) {
+    hider = round.hiders[at]
+    round.step(steps.first_where(step => step.0 == hider.child).map(step => step.1) else hider.spot)
+  }
+}

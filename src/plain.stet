@@ -18,6 +18,7 @@ fn list_spots() -> List<Spot> {
   for north in -half_height..=half_height {
     for east in -half_width..=half_width { found.push(Spot { east, north }) }
   }
+
   found
 }
 
@@ -44,14 +45,14 @@ pub fn Offset.length_squared(self) -> Int { @dot(self) }
 
 // In clockwise order.
 pub table Heading | letters: Str | eastward: Span | northward: Span {
-  north           | "n"          | 0          | 1
-  northeast       | "ne"         | 1          | 1
-  east            | "e"          | 1          | 0
-  southeast       | "se"         | 1          | -1
-  south           | "s"          | 0          | -1
-  southwest       | "sw"         | -1         | -1
-  west            | "w"          | -1         | 0
-  northwest       | "nw"         | -1         | 1
+  north           | "n"          | 0              | 1
+  northeast       | "ne"         | 1              | 1
+  east            | "e"          | 1              | 0
+  southeast       | "se"         | 1              | -1
+  south           | "s"          | 0              | -1
+  southwest       | "sw"         | -1             | -1
+  west            | "w"          | -1             | 0
+  northwest       | "nw"         | -1             | 1
 }
 
 pub fn Heading.offset(self) -> Offset { Offset { east: @eastward, north: @northward } }

@@ -1,8 +1,9 @@
 // The rules of a round. In each turn the seeker walks with eyes shut, the free hiders step one at
 // a time from the smallest up, and then the seeker turns and looks.
-import ./children { Child }
+import ./children { Child, Hider }
 import ./plain { Heading, Spot }
-import ./sight { Figure, Pose, hides }
+import ./sight { Pose }
+import ./verdicts { Verdict, is_in_plain_sight, is_seen, judge }
 
 pub const last_turn = 20
 pub const seeker_paces = 1
@@ -10,10 +11,6 @@ pub const hider_paces = 1
 
 // How far the seeker can turn before a look, in eighths of a circle.
 pub const max_swivel = 2
-
-pub data Hider { child: Child, spot: Spot, is_caught: Bool = false }
-
-pub fn Hider.figure(self) -> Figure { @child.at(@spot) }
 
 // What happens next. A step names its hider by their position in `hiders`.
 pub type Stage = walk | step(Size) | look | over
@@ -23,6 +20,8 @@ pub type Refusal = too_far | taken_by(Child) | taken_by_seeker | turns_too_far
 pub type Round {
   pub readonly seeker: Pose,
   pub readonly hiders: List<Hider>,
+  // Where the hiders were when the seeker last stopped walking.
+  pub readonly before_steps: List<Hider> = [],
   pub readonly turn: Int = 1,
   pub readonly stage: Stage = :walk,
 }
@@ -62,6 +61,7 @@ pub fn Round.walk(edit self, to: Spot) {
   if @walk_refusal(to) is some(refusal) { fail refusal }
   if @hiders.find_where(hider => hider.spot == to) is some(at) { @hiders[at].spot = @seeker.spot }
   @seeker.spot = to
+  @before_steps = @hiders
   @stage = next_to_step(@hiders, 0)
 }
 
@@ -94,13 +94,8 @@ fn next_to_step(hiders: [Hider], from: Int) -> Stage {
 
 pub fn can_swivel(from: Heading, to: Heading) -> Bool { from.eighths_to(to) <= max_swivel }
 
-// Everyone is cover, whether or not they've been caught.
-pub fn is_seen(seeker: Pose, hiders: [Hider], target: Figure) -> Bool {
-  seeker.has_in_view(target.spot)
-    and not hiders.any(cover => hides(seeker.spot, cover.figure(), target))
-}
-
-pub fn Round.look(edit self, facing: Heading) {
+// Returns a verdict on each hider who was still free.
+pub fn Round.look(edit self, facing: Heading) -> List<Verdict> {
   require @stage is :look
 
   claim fails == not can_swivel(old @seeker.facing, facing)
@@ -111,18 +106,24 @@ pub fn Round.look(edit self, facing: Heading) {
     every at, before in old @hiders {
       @hiders[at].spot == before.spot
         and @hiders[at].is_caught
-          == (before.is_caught
-            or (@seeker.has_in_view(before.spot) and every cover in old @hiders {
-              not hides(@seeker.spot, cover.figure(), before.figure())
-            }))
+          == (before.is_caught or is_in_plain_sight(@seeker, old @hiders, before))
     }
+  }
+
+  claim if succeeds {
+    result == (old @hiders)
+      .filter(hider => not hider.is_caught)
+      .map(hider => judge(@seeker, old @before_steps, old @hiders, hider))
   }
 
   if not can_swivel(@seeker.facing, facing) { fail Refusal.turns_too_far }
   @seeker.facing = facing
+  found = @hiders
+    .filter(hider => not hider.is_caught)
+    .map(hider => judge(@seeker, @before_steps, @hiders, hider))
   @hiders = @hiders.map(hider => Hider {
     ..hider,
-    is_caught: hider.is_caught or is_seen(@seeker, @hiders, hider.figure()),
+    is_caught: hider.is_caught or is_seen(@seeker, @hiders, hider),
   })
 
   if @turn >= last_turn or @hiders.all(hider => hider.is_caught) {
@@ -131,4 +132,6 @@ pub fn Round.look(edit self, facing: Heading) {
     @turn += 1
     @stage = :walk
   }
+
+  found
 }

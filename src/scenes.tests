@@ -1,12 +1,14 @@
 // Helpers that set up rounds for the tests.
-import ./children { Child }
+import ./children { Child, Hider }
 import ./plain { Heading, Spot, middle }
-import ./round { Hider, Round }
+import ./round { Round }
 import ./sight { Pose }
 
 pub fn spot(east: Int, north: Int) -> Spot { Spot { east, north } }
 
-pub fn free(child: Child, east: Int, north: Int) -> Hider { Hider { child, spot: spot(east, north) } }
+pub fn free(child: Child, east: Int, north: Int) -> Hider {
+  Hider { child, spot: spot(east, north) }
+}
 
 pub fn statue(child: Child, east: Int, north: Int) -> Hider {
   Hider { ..free(child, east, north), is_caught: true }

@@ -1,0 +1,54 @@
+// What the hiders earn from each look.
+import ./children { Child }
+import ./verdicts { Verdict }
+
+// Creeping scores from this far out, and a point more for each pace closer.
+pub const scoring_range = 5
+pub const shelter_points = 1
+pub const betrayal_points = 10
+
+// Being hidden right in the seeker's view counts double.
+pub fn creeping_points(paces: Int, is_hidden: Bool) -> Int {
+  max(scoring_range + 1 - paces, 0) * if is_hidden { 2 } else { 1 }
+}
+
+// What `child` earns from one verdict, which may be on them or on someone else.
+pub fn points_from(verdict: Verdict, child: Child) -> Int {
+  claim result >= 0
+
+  is_own = verdict.child == child
+  match verdict.fate {
+    :out_of_view if is_own => creeping_points(verdict.paces, is_hidden: false)
+    :hidden(_) if is_own => creeping_points(verdict.paces, is_hidden: true)
+    :hidden(covers) if covers.has(child) => shelter_points
+    :caught(traitors) if traitors.has(child) => betrayal_points
+    :out_of_view | :hidden(_) | :caught(_) => 0
+  }
+}
+
+pub proof fn closer_never_scores_less(far: Verdict, paces: Int) {
+  require paces < far.paces
+
+  spec near = Verdict { ..far, paces }
+  claim points_from(near, far.child) >= points_from(far, far.child)
+  claim if paces <= scoring_range and far.fate is not :caught(_) {
+    points_from(near, far.child) > points_from(far, far.child)
+  }
+}
+
+pub type Scores { totals: Map<Child, Int> = Map() }
+
+pub fn Scores.new() -> Scores { Scores {} }
+
+pub fn Scores.total(self, child: Child) -> Int { @totals.get(child) else 0 }
+
+pub fn Scores.add(edit self, verdicts: [Verdict]) {
+  for child in Child.all {
+    @totals.get_or_insert(child, 0) += verdicts.sum(verdict => points_from(verdict, child))
+  }
+}
+
+// More than one, if they're tied.
+pub fn Scores.leaders(self) -> List<Child> {
+  Child.all.filter(child => Child.all.all(other => @total(other) <= @total(child)))
+}

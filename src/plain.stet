@@ -31,6 +31,23 @@ pub fn Spot.paces_to(self, other: Spot) -> Int {
   max((other.east - @east).abs(), (other.north - @north).abs())
 }
 
+// Includes the spot itself.
+pub fn Spot.within(self, paces: Int) -> List<Spot> {
+  var found = List<Spot>()
+  for north in @north - paces..=@north + paces {
+    for east in @east - paces..=@east + paces {
+      if spot_at(east, north) is some(spot) { found.push(spot) }
+    }
+  }
+
+  found
+}
+
+// Its position in `spots`.
+pub fn Spot.index(self) -> Int {
+  (@north + half_height) * (2 * half_width + 1) + @east + half_width
+}
+
 // The way from one spot to another.
 pub data Offset { east: Span, north: Span }
 pub type Span = Int where -2 * half_width <= it <= 2 * half_width
@@ -61,4 +78,8 @@ pub fn Heading.offset(self) -> Offset { Offset { east: @eastward, north: @northw
 pub fn Heading.eighths_to(self, other: Heading) -> Int {
   apart = (Int(other) - Int(self)).abs()
   min(apart, 8 - apart)
+}
+
+test "each spot knows its position" {
+  for at, spot in spots { expect spot.index() == at }
 }

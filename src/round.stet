@@ -135,3 +135,15 @@ pub fn Round.look(edit self, facing: Heading) -> List<Verdict> {
 
   found
 }
+
+// All that the seeker gets from a look.
+pub type Glimpse { pub readonly pose: Pose, pub readonly seen: List<Hider> }
+
+pub fn Round.glimpse(self) -> Glimpse {
+  claim result.pose == @seeker
+  claim every hider: Hider {
+    result.seen.has(hider) == (@hiders.has(hider) and is_in_plain_sight(@seeker, @hiders, hider))
+  }
+
+  Glimpse { pose: @seeker, seen: @hiders.filter(hider => is_seen(@seeker, @hiders, hider)) }
+}

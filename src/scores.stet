@@ -8,7 +8,7 @@ pub const shelter_points = 1
 pub const betrayal_points = 10
 
 // Being hidden right in the seeker's view counts double.
-pub fn creeping_points(paces: Int, is_hidden: Bool) -> Int {
+pub fn creeping_points(paces: Size, is_hidden: Bool) -> Int {
   max(scoring_range + 1 - paces, 0) * if is_hidden { 2 } else { 1 }
 }
 
@@ -26,7 +26,7 @@ pub fn points_from(verdict: Verdict, child: Child) -> Int {
   }
 }
 
-pub proof fn closer_never_scores_less(far: Verdict, paces: Int) {
+pub proof fn closer_never_scores_less(far: Verdict, paces: Size) {
   require paces < far.paces
 
   spec near = Verdict { ..far, paces }

@@ -5,7 +5,7 @@ import ./sight { Figure, Pose, hides }
 
 pub type Fate = out_of_view | hidden(covers: List<Child>) | caught(traitors: List<Child>)
 
-pub data Verdict { child: Child, paces: Int, fate: Fate }
+pub data Verdict { child: Child, paces: Size, fate: Fate }
 
 // Everyone who blocks the line from `eye` to `target`, whether or not they've been caught.
 pub fn covers(eye: Spot, hiders: [Hider], target: Figure) -> List<Child> {
@@ -53,7 +53,11 @@ pub fn judge(seeker: Pose, before_steps: [Hider], hiders: [Hider], hider: Hider)
 pub fn is_seen(seeker: Pose, hiders: [Hider], hider: Hider) -> Bool {
   claim result == is_in_plain_sight(seeker, hiders, hider)
 
-  seeker.has_in_view(hider.spot) and covers(seeker.spot, hiders, hider.figure()).is_empty()
+  seeker.has_in_view(hider.spot) and not is_covered(seeker.spot, hiders, hider.figure())
+}
+
+pub fn is_covered(eye: Spot, hiders: [Hider], target: Figure) -> Bool {
+  hiders.any(hider => hides(eye, hider.figure(), target))
 }
 
 pub spec fn is_in_plain_sight(seeker: Pose, hiders: [Hider], hider: Hider) -> Bool {

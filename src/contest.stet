@@ -1,0 +1,58 @@
+// A round with its scores and its computer players. It uses no ports, and a seed repeats it.
+import random
+import ./children { Child, Hider }
+import ./hiding { Temper, choose_step }
+import ./plain { Heading, Spot, middle }
+import ./round { Round }
+import ./scores { Scores }
+import ./seeking { Plan, Seeker }
+import ./sight { Pose }
+import ./verdicts { Verdict }
+
+pub type Contest {
+  pub readonly round: Round,
+  pub readonly scores: Scores,
+  pub readonly tempers: List<Temper>,
+  rng: random.Rng,
+}
+
+// The computer seeker draws from a stream of its own, so that not even its luck depends on what
+// the hiders do.
+const hiders_stream = 0
+const seeker_stream = 1
+
+const first_pose = Pose { spot: middle, facing: :north }
+
+pub fn Contest.new(seed: Int) -> Contest {
+  var rng = random.stream(seed, hiders_stream)
+  spots = rng.sample(
+    plain.spots.filter(spot => 3 <= middle.paces_to(spot) <= 5 and spot.north < 0),
+    Child.all.size,
+  )
+  hiders = Child.all.map(child => Hider { child, spot: spots[Int(child)] })
+  var tempers: List<Temper> = [:timid, :loyal, :loyal, :bold, :sly, :sly, :sly]
+  rng.shuffle(edit tempers)
+  Contest { round: Round.new(first_pose, hiders), scores: Scores.new(), tempers, rng }
+}
+
+pub fn computer_seeker(seed: Int) -> Seeker {
+  Seeker.new(first_pose, Child.all, random.stream(seed, seeker_stream))
+}
+
+pub fn Contest.walk(edit self, to: Spot) { @round.walk(to) }
+pub fn Contest.step(edit self, to: Spot) { @round.step(to) }
+
+// Has the computer step for each hider in turn, until it's time to look or it's `player`'s go.
+pub fn Contest.scurry(edit self, player: Child?) {
+  while @round.stage is :step(at) and player != @round.hiders[at].child {
+    @round.step(choose_step(@round, at, @tempers[at], edit @rng)) catch _ {
+      panic("a computer hider only chooses a step that's allowed")
+    }
+  }
+}
+
+pub fn Contest.look(edit self, facing: Heading) -> List<Verdict> {
+  found = @round.look(facing)
+  @scores.add(found)
+  found
+}

@@ -5,7 +5,7 @@ import ./hiding { Temper, choose_step }
 import ./plain { Heading, Spot, middle }
 import ./round { Round }
 import ./scores { Scores }
-import ./seeking { Plan, Seeker }
+import ./seeking { Seeker }
 import ./sight { Pose }
 import ./verdicts { Verdict }
 

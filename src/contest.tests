@@ -1,7 +1,7 @@
 // Plays one turn with computer children in every role.
 fn Contest.play_turn(edit self, edit seeker: Seeker) -> List<Verdict> {
   plan = seeker.plan()
-  @walk(plan.walk_to)
+  @walk(plan.spot)
   @scurry(none)
   found = @look(plan.facing)
   seeker.notice(@round.glimpse())

@@ -10,7 +10,7 @@ pub const seeker_paces = 1
 pub const hider_paces = 1
 
 // How far the seeker can turn before a look, in eighths of a circle.
-pub const max_swivel = 2
+pub const max_swivel = 1
 
 // What happens next. A step names its hider by their position in `hiders`.
 pub type Stage = walk | step(Size) | look | over

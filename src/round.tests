@@ -20,8 +20,8 @@ test "a smaller child in front hides nobody" {
 }
 
 test "a child in the open is safe until the seeker faces them" {
-  expect caught_by_look([free(:ada, 4, 0)], each(:north, :northeast)) == []
-  expect caught_by_look([free(:ada, 4, 0)], :east) == [:ada]
+  expect caught_by_look([free(:ada, 4, 0)], each(:northwest, :north)) == []
+  expect caught_by_look([free(:ada, 4, 0)], :northeast) == [:ada]
 }
 
 test "a caught child gets no step, and is still cover" {
@@ -48,10 +48,10 @@ test "a hider can't step too far, or onto anyone" {
   expect round.stage == :step(0)
 }
 
-test "the seeker turns a quarter of a circle at most" {
+test "the seeker turns an eighth of a circle at most" {
   expect caught_by_look(
     [free(:ada, 0, -4)],
-    each(:southeast, :south, :southwest),
+    each(:east, :southeast, :south, :southwest, :west),
   ) fails :turns_too_far
 }
 

@@ -3,11 +3,9 @@
 import random
 import ./children { Child, Hider }
 import ./plain { Heading, Spot }
-import ./round { Glimpse, can_swivel, hider_paces, seeker_paces }
+import ./round { Glimpse, can_swivel, hider_paces, max_swivel, seeker_paces }
 import ./sight { Pose }
 import ./verdicts { is_covered }
-
-pub data Plan { walk_to: Spot, facing: Heading }
 
 // The chance that a child who hasn't been seen yet is at each of `plain.spots`.
 data Hunch { child: Child, chances: List<F64> }
@@ -20,53 +18,62 @@ pub fn Seeker.new(pose: Pose, playing: [Child], take rng: random.Rng) -> Seeker 
   Seeker { pose, statues: [], hunches, rng }
 }
 
-// Chooses the walk and the look that are likeliest to catch someone, now or soon.
-pub fn Seeker.plan(edit self) -> Plan {
-  var plans = List<(Plan, F64)>()
-  for walk_to in @pose.spot.within(seeker_paces) {
-    if @statues.any(statue => statue.spot == walk_to) { continue }
-    (exposed, nearness) = @prospects(walk_to)
-    for facing in Heading.all {
-      if not can_swivel(@pose.facing, facing) { continue }
-      pose = Pose { spot: walk_to, facing }
+// How many children a look from this pose is expected to catch.
+data Prospect { pose: Pose, catches: F64 }
 
-      // A little whim keeps the hiders from being sure of the next look.
-      worth = chance_in_view(pose, exposed) * (1.0 + whim * @rng.float()) + nearness
-      plans.push((Plan { walk_to, facing }, worth))
+// The seeker thinks of poses up to this many paces away, and values one a bit less for each turn
+// that it would take to get there.
+const foresight = 3
+const patience = 0.75
+
+// A little whim keeps the hiders from being sure of the next look.
+const whim = 0.3
+
+// Chooses the walk and the look that are likeliest to catch someone, now or soon.
+pub fn Seeker.plan(edit self) -> Pose {
+  later = @places(foresight).flat_map(eye => prospects(eye, @statues, @hunches))
+  var plans = List<(Pose, F64)>()
+  for eye in @places(seeker_paces) {
+    stepped = @hunches.map(hunch => Hunch { ..hunch, chances: after_steps(hunch, eye, @statues) })
+    for now in prospects(eye, @statues, stepped) {
+      if not can_swivel(@pose.facing, now.pose.facing) { continue }
+      worth = now.catches * (1.0 + whim * @rng.float()) + best_to_come(now.pose, later)
+      plans.push((now.pose, worth))
     }
   }
 
   (plans.max_by(plan => plan.1) else panic("the seeker can always stand still")).0
 }
 
-const whim = 0.3
+fn Seeker.places(self, paces: Int) -> List<Spot> {
+  @pose.spot.within(paces).filter(spot => not @statues.any(statue => statue.spot == spot))
+}
 
-// What it's worth to be a pace nearer to a child, as a chance of catching them. Cover is easier to
-// get around from close by.
-const pull = 0.1
+fn prospects(eye: Spot, statues: [Hider], hunches: [Hunch]) -> List<Prospect> {
+  var found = Heading.all.map(facing => Prospect { pose: Pose { spot: eye, facing }, catches: 0.0 })
+  for at, spot in plain.spots {
+    var exposed = 0.0
+    for hunch in hunches {
+      if not is_covered(eye, statues, hunch.child.at(spot)) { exposed += hunch.chances[at] }
+    }
 
-// Returns how many children are expected to be without cover at each spot, once they've stepped,
-// and what it's worth to be this near to them.
-fn Seeker.prospects(self, eye: Spot) -> (List<F64>, F64) {
-  var exposed = List.filled(plain.spots.size, 0.0), nearness = 0.0
-  for hunch in @hunches {
-    for at, chance in after_steps(hunch, eye, @statues) {
-      spot = plain.spots[at]
-      if not is_covered(eye, @statues, hunch.child.at(spot)) { exposed[at] += chance }
-      nearness -= pull * hunch.chances[at] * F64(eye.offset_to(spot).length_squared()).sqrt()
+    for edit prospect in found {
+      if prospect.pose.has_in_view(spot) { prospect.catches += exposed }
     }
   }
 
-  (exposed, nearness)
+  found
 }
 
-fn chance_in_view(pose: Pose, chances: [F64]) -> F64 {
-  var total = 0.0
-  for at, spot in plain.spots {
-    if pose.has_in_view(spot) { total += chances[at] }
+fn best_to_come(from: Pose, later: [Prospect]) -> F64 {
+  var best = 0.0
+  for prospect in later {
+    walking = from.spot.paces_to(prospect.pose.spot).ceil_div(seeker_paces)
+    turning = from.facing.eighths_to(prospect.pose.facing).ceil_div(max_swivel)
+    best = max(best, prospect.catches * patience.powi(max(max(walking, turning), 1)))
   }
 
-  total
+  best
 }
 
 pub fn Seeker.notice(edit self, glimpse: Glimpse) {

@@ -2,14 +2,14 @@ import ./round { last_turn }
 import ./scenes { free, scene, scurry, statue }
 
 // Lets the seeker hunt hiders who never step, and returns its plans until one of them is caught.
-fn hunt(take hiders: List<Hider>, seed: Int, turns: Int) -> List<Plan> {
-  var round = scene(hiders), plans = List<Plan>()
+fn hunt(take hiders: List<Hider>, seed: Int, turns: Int) -> List<Pose> {
+  var round = scene(hiders), plans = List<Pose>()
   var seeker = Seeker.new(round.seeker, round.hiders.map(hider => hider.child), random.new(seed))
   seeker.notice(round.glimpse())
   while plans.size < turns {
     plan = seeker.plan()
     plans.push(plan)
-    round.walk(plan.walk_to)
+    round.walk(plan.spot)
     while round.stage is :step(at) { round.step(round.hiders[at].spot) }
     if round.look(plan.facing).any(verdict => verdict.fate is :caught(_)) { break }
     seeker.notice(round.glimpse())

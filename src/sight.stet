@@ -14,25 +14,26 @@ pub data Figure { spot: Spot, girth: Girth }
 // Where the seeker stands, and which way they face.
 pub data Pose { spot: Spot, facing: Heading }
 
-// The view is a quarter of a circle, and reaches across the whole plain.
+// The view widens by two paces on each side for every pace ahead, which is about 127 degrees. It
+// reaches across the whole plain.
 pub fn Pose.has_in_view(self, target: Spot) -> Bool {
-  claim result == is_in_quarter(@facing, target.east - @spot.east, target.north - @spot.north)
+  claim result == is_in_wedge(@facing, target.east - @spot.east, target.north - @spot.north)
 
   ahead = @facing.offset()
   line = @spot.offset_to(target)
-  ahead.cross(line).abs() < ahead.dot(line)
+  ahead.cross(line).abs() < 2 * ahead.dot(line)
 }
 
-spec fn is_in_quarter(facing: Heading, east: Int, north: Int) -> Bool {
+spec fn is_in_wedge(facing: Heading, east: Int, north: Int) -> Bool {
   match facing {
-    :north => -north < east < north
-    :south => north < east < -north
-    :east => -east < north < east
-    :west => east < north < -east
-    :northeast => north > 0 and east > 0
-    :southeast => north < 0 and east > 0
-    :southwest => north < 0 and east < 0
-    :northwest => north > 0 and east < 0
+    :north => east.abs() < 2 * north
+    :south => east.abs() < -2 * north
+    :east => north.abs() < 2 * east
+    :west => north.abs() < -2 * east
+    :northeast => (east - north).abs() < 2 * (east + north)
+    :southeast => (east + north).abs() < 2 * (east - north)
+    :southwest => (east - north).abs() < -2 * (east + north)
+    :northwest => (east + north).abs() < 2 * (north - east)
   }
 }
 

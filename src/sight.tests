@@ -25,8 +25,8 @@ test "a line that grazes a shoulder is blocked, in every direction" {
 
 test "the edge of the view is outside it" {
   pose = Pose { spot: middle, facing: :north }
-  expect pose.has_in_view(Spot { east: each(-3, 0, 3), north: 4 })
-  expect not pose.has_in_view(Spot { east: each(-4, 4), north: 4 })
+  expect pose.has_in_view(Spot { east: each(-7, 0, 7), north: 4 })
+  expect not pose.has_in_view(Spot { east: each(-8, 8), north: 4 })
   expect not pose.has_in_view(Spot { east: 0, north: each(0, -4) })
 }
 

@@ -1,16 +1,46 @@
-// Plays one turn with computer children in every role.
-fn Contest.play_turn(edit self, edit seeker: Seeker) -> List<Verdict> {
-  plan = seeker.plan()
+import ./referee
+
+// Plays a turn with computer hiders, and has the referee check it.
+fn Contest.play_turn(edit self, plan: Pose) {
+  start = copy @round.hiders
   @walk(plan.spot)
+  before_steps = copy @round.hiders
   @scurry(none)
+  lineup = copy @round.hiders
   found = @look(plan.facing)
-  seeker.notice(@round.glimpse())
-  found
+
+  expect found.map(verdict => (verdict.child, verdict.fate))
+    == lineup
+      .filter(hider => not hider.is_caught)
+      .map(hider => (hider.child, referee.fate(plan, before_steps, lineup, hider)))
+  for at, hider in @round.hiders {
+    if start[at].is_caught { expect hider == start[at] }
+    is_seen = referee.fate(plan, before_steps, lineup, hider) is :caught(_)
+    expect hider.is_caught == (start[at].is_caught or is_seen)
+    expect @round.glimpse().seen.has(hider) == is_seen
+  }
 }
 
 test "computer children play a round to its end without a refused move" {
   seed = each(-1, 0, 1, 2, 3, Int.max_value())
   var contest = Contest.new(seed), seeker = computer_seeker(seed)
-  while contest.round.stage is not :over { _ = contest.play_turn(edit seeker) }
+  while contest.round.stage is not :over {
+    contest.play_turn(seeker.plan())
+    seeker.notice(contest.round.glimpse())
+  }
+
   expect contest.round.turn == 20 or contest.round.hiders.all(hider => hider.is_caught)
+}
+
+test "the referee agrees, however the seeker wanders" (seed: Int, moves: List<(Heading, Heading)>) {
+  var contest = Contest.new(seed)
+  for (way, wish) in moves {
+    if contest.round.stage is :over { break }
+    Pose { spot, facing } = contest.round.seeker
+    to = plain.spot_at(spot.east + way.eastward, spot.north + way.northward) else spot
+    contest.play_turn(Pose {
+      spot: if contest.round.walk_refusal(to) is none { to } else { spot },
+      facing: if round.can_swivel(facing, wish) { wish } else { facing },
+    })
+  }
 }

@@ -1,4 +1,5 @@
 import ./plain { middle }
+import ./referee
 
 fn figure(east: Int, north: Int, girth: Girth) -> Figure {
   Figure { spot: Spot { east, north }, girth }
@@ -30,21 +31,17 @@ test "the edge of the view is outside it" {
   expect not pose.has_in_view(Spot { east: 0, north: each(0, -4) })
 }
 
-// Measures from the cover to the closest point of the line, in floats. A graze is within 1e-9, and
-// on this plain no miss comes nearly that close.
-fn model_hides(eye: Spot, cover: Figure, target: Figure) -> Bool {
-  (x, y) = (F64(cover.spot.east - eye.east), F64(cover.spot.north - eye.north))
-  (end_x, end_y) = (F64(target.spot.east - eye.east), F64(target.spot.north - eye.north))
-  along = ((x * end_x + y * end_y) / (end_x * end_x + end_y * end_y)).clamp(0.0, 1.0)
-  gap = ((x - along * end_x).powi(2) + (y - along * end_y).powi(2)).sqrt()
-  cover.girth >= target.girth and gap <= F64(cover.girth) / 10.0 + 1e-9
-}
-
 test "cover matches a ruler, at every spot" (eye: Spot, cover: Figure, girth: Girth) {
   if cover.spot == eye { return }
   for spot in plain.spots {
     if spot == eye or spot == cover.spot { continue }
     target = Figure { spot, girth }
-    expect hides(eye, cover, target) == model_hides(eye, cover, target)
+    expect hides(eye, cover, target) == referee.blocks(eye, cover, target)
+  }
+}
+
+test "the view matches a protractor, at every spot" (pose: Pose) {
+  for spot in plain.spots {
+    expect pose.has_in_view(spot) == referee.is_in_view(pose, spot)
   }
 }

@@ -1,0 +1,64 @@
+// The plain as lines of text, with north at the top.
+import ./children { Child, Hider }
+import ./plain { Heading, Spot, half_height, half_width }
+import ./sight { Pose }
+import ./verdicts { is_covered }
+
+pub data Picture {
+  eye: Spot,
+  looks: List<Heading>,  // The ways that the seeker is facing, or may be about to.
+  hiders: List<Hider>,
+  measure: Child,  // Cover is drawn where it would hide this child.
+  player: Child? = none,
+}
+
+// Everything that's there, with the cover that the smallest free child has.
+pub fn overview(seeker: Pose, hiders: [Hider]) -> Picture {
+  measure = hiders.first_where(hider => not hider.is_caught)?.child else Child.ada
+  Picture { eye: seeker.spot, looks: [seeker.facing], hiders, measure }
+}
+
+pub fn Picture.lines(self) -> List<Text> {
+  edge = "+{"-".repeat(4 * half_width + 3)}+"
+  var lines: List<Text> = [edge]
+  for north in reverse -half_height..half_height + 1 { lines.push("|{@row(north)}|") }
+  lines + [edge]
+}
+
+// A spot is two columns wide, so that the plain looks about square.
+fn Picture.row(self, north: plain.North) -> Text {
+  var row = "", gap = " "
+  for east in -half_width..=half_width {
+    spot = Spot { east, north }
+    is_player = @hiders.any(hider => hider.spot == spot and @player == hider.child)
+    row.add("{if is_player { "[" } else { gap }}{@symbol(spot)}")
+    gap = if is_player { "]" } else { " " }
+  }
+
+  row + gap
+}
+
+fn Picture.symbol(self, spot: Spot) -> Text {
+  if spot == @eye { return "@" }
+  if @hiders.first_where(hider => hider.spot == spot) is some(hider) {
+    initial = hider.child.title.first_bytes(1)
+    return if hider.is_caught { initial.lower_ascii() } else { initial.upper_ascii() }
+  }
+
+  watching = @looks.count(facing => Pose { spot: @eye, facing }.has_in_view(spot))
+  if watching == 0 { return " " }
+  target = @measure.at(spot)
+  if is_covered(@eye, @hiders.filter(hider => hider.is_caught), target) { return "#" }
+  if is_covered(@eye, @hiders.filter(hider => hider.child != @measure), target) { return "+" }
+  if watching == 1 { "." } else { ":" }
+}
+
+// Sets `notes` to the right of the map.
+pub fn Picture.beside(self, notes: [Text]) -> Text {
+  var lines = @lines()
+  for at, note in notes {
+    if not note.is_empty() { lines[at].add("  {note}") }
+  }
+
+  lines.join("\n")
+}

@@ -1,0 +1,71 @@
+// What the game says about a look, and about the end of the round.
+import ./children { Child }
+import ./contest { Contest }
+import ./plain { Heading, Spot }
+import ./round { last_turn }
+import ./scores { points_from }
+import ./verdicts { Fate, Verdict }
+
+// Joins words as in "a, b and c".
+pub fn in_prose(words: [Str], conjunction: Str) -> Text {
+  last = words.last() else return ""
+  if words.size == 1 { return last }
+  "{words[..words.size - 1].join(", ")} {conjunction} {last}"
+}
+
+pub fn names(children: [Child]) -> Text { in_prose(children.map(child => child.title), "and") }
+
+pub fn describe_walk(turn: Int, from: Spot, to: Spot) -> Text {
+  heading = Heading.all.first_where(way => way.offset() == from.offset_to(to))
+  "Turn {turn} of {last_turn}. The seeker {heading.map(way => "walks {way}") else "stands still"}."
+}
+
+fn describe(fate: Fate) -> Text {
+  match fate {
+    :out_of_view => "out of view"
+    :hidden(covers) => "hidden by {names(covers)}"
+    :caught([]) => "CAUGHT"
+    :caught(traitors) => "CAUGHT, betrayed by {names(traitors)}"
+  }
+}
+
+// A line for each hider, with the points that they've just earned and their total.
+pub fn describe_look(contest: Contest, verdicts: [Verdict]) -> Text {
+  var lines: List<Text> = ["The seeker looks {contest.round.seeker.facing}."]
+  for child in Child.all {
+    fate =
+      verdicts.first_where(verdict => verdict.child == child).map(verdict => describe(verdict.fate))
+    earned = verdicts.sum(verdict => points_from(verdict, child))
+    gain = if earned == 0 { "" } else { "(+{earned})" }
+    lines.push("{score_line(contest, child)} {gain.pad_end(6)} {fate else "(standing still)"}")
+  }
+
+  lines.join("\n")
+}
+
+fn score_line(contest: Contest, child: Child) -> Text {
+  who = "{child.title} ({contest.tempers[Int(child)]})"
+  "  {who.pad_end(12)} {"{contest.scores.total(child)}".pad_start(3)}"
+}
+
+pub fn describe_ending(contest: Contest) -> Text {
+  hiders = contest.round.hiders
+  leaders = contest.scores.leaders()
+  caught = hiders.count(hider => hider.is_caught)
+  var lines: List<Text> = ["Final scores"]
+  for hider in hiders.sorted_by(hider => -contest.scores.total(hider.child)) {
+    lines.push(
+      "{score_line(contest, hider.child)}  {if hider.is_caught { "caught" } else { "free" }}"
+    )
+  }
+
+  lines.push(
+    if caught == hiders.size {
+      "Everyone is caught by turn {contest.round.turn}. The seeker wins!"
+    } else {
+      wins = if leaders.size == 1 { "wins" } else { "share the win" }
+      "It's suppertime, with {caught} of {hiders.size} caught. {names(leaders)} {wins}!"
+    }
+  )
+  lines.join("\n")
+}

@@ -1,12 +1,12 @@
 // The plain as lines of text, with north at the top.
 import ./children { Child, Hider }
-import ./plain { Heading, Spot, half_height, half_width }
+import ./plain { Spot, half_height, half_width }
 import ./sight { Pose }
 import ./verdicts { is_covered }
 
 pub data Picture {
   eye: Spot,
-  looks: List<Heading>,  // The ways that the seeker is facing, or may be about to.
+  looks: List<Pose>,  // The ways that the seeker is facing, or may be about to.
   hiders: List<Hider>,
   measure: Child,  // Cover is drawn where it would hide this child.
   player: Child? = none,
@@ -15,7 +15,7 @@ pub data Picture {
 // Everything that's there, with the cover that the smallest free child has.
 pub fn overview(seeker: Pose, hiders: [Hider]) -> Picture {
   measure = hiders.first_where(hider => not hider.is_caught)?.child else Child.ada
-  Picture { eye: seeker.spot, looks: [seeker.facing], hiders, measure }
+  Picture { eye: seeker.spot, looks: [seeker], hiders, measure }
 }
 
 pub fn Picture.lines(self) -> List<Text> {
@@ -45,7 +45,7 @@ fn Picture.symbol(self, spot: Spot) -> Text {
     return if hider.is_caught { initial.lower_ascii() } else { initial.upper_ascii() }
   }
 
-  watching = @looks.count(facing => Pose { spot: @eye, facing }.has_in_view(spot))
+  watching = @looks.count(look => look.has_in_view(spot))
   if watching == 0 { return " " }
   target = @measure.at(spot)
   if is_covered(@eye, @hiders.filter(hider => hider.is_caught), target) { return "#" }

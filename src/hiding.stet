@@ -2,8 +2,8 @@
 // could take. They don't know which way the seeker will look, or who'll sidestep.
 import random
 import ./children { Child, Hider }
-import ./plain { Heading, Spot }
-import ./round { Round, can_swivel, hider_paces, last_turn }
+import ./plain { Spot }
+import ./round { Round, hider_paces, last_turn, looks }
 import ./scores { betrayal_points, creeping_points, shelter_points }
 import ./sight { Figure, Pose, hides }
 import ./verdicts { is_covered }
@@ -52,8 +52,8 @@ fn step_worth(round: Round, at: Size, to: Spot, temper: Temper) -> F64 {
 
 // The share of the looks open to the seeker that would have `spot` in view.
 fn chance_of_look(seeker: Pose, spot: Spot) -> F64 {
-  looks = Heading.all.filter(facing => can_swivel(seeker.facing, facing))
-  F64(looks.count(facing => Pose { ..seeker, facing }.has_in_view(spot))) / F64(looks.size)
+  open = looks(seeker)
+  F64(open.count(look => look.has_in_view(spot))) / F64(open.size)
 }
 
 // Anyone who's big enough to be cover steps later, so only the caught are sure to stay.

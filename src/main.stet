@@ -1,5 +1,6 @@
 // nothing-to-hide-behind [--seed N]
 import cli
+import io
 import ./play { play }
 
 // Hide-and-seek on an empty plain, where the only cover is the other players.
@@ -14,6 +15,9 @@ const fresh_seeds = 1_000_000
 
 fn main() -> u8 {
   options = cli.read<Options>("nothing-to-hide-behind") catch e { return cli.report(e) }
-  play(options.seed else Random.below(fresh_seeds))
+  play(options.seed else Random.below(fresh_seeds)) catch e {
+    return io.report(1, "nothing-to-hide-behind: {e}")
+  }
+
   0
 }

@@ -3,15 +3,47 @@ import server/scenarios { run_command }
 
 fn with_game(scene: fn()) { scenarios.run(main, autostart: false, scene) }
 
+// What the game prints for these lines of input.
+fn transcript(input: Str, seed: Int = 4) -> Text {
+  game = run_command("--seed {seed}", input: input)
+  expect game.exit_code == 0 and game.stderr == ""
+  game.stdout
+}
+
 test "a seed repeats a round, and each turn says who was hidden by whom" with scenarios {
   with_game(() => {
-    game = run_command("--seed 4")
-    expect game == run_command("--seed 4")
-    expect game.stdout.contains("  Ada (sly)     21 (+10)  hidden by Finn\n")
-    expect game.stdout.ends_with("It's suppertime, with 6 of 7 caught. Ada wins!\n")
+    game = transcript("watch\nskip\n")
+    expect game == transcript("watch\nskip\n")
+    expect game.contains("  Ada (sly)     21 (+10)  hidden by Finn\n")
+    expect game.ends_with("It's suppertime, with 6 of 7 caught. Ada wins!\n")
   })
 }
 
 test "a seed has to be a number" with scenarios {
   with_game(() => { expect run_command("--seed x").exit_code == 2 })
+}
+
+test "a hider steps until they're caught, and then watches" with scenarios {
+  with_game(() => {
+    game = transcript("Gus\n" + "stay\n".repeat(20))
+    (before, some(after)) = game.cut_text("Press Enter") else panic("Gus is never caught")
+    expect before.contains("[G]") and before.contains("Your step, Gus?")
+    expect after.contains("[g]") and not after.contains("Your step")
+    expect after.contains("Final scores")
+  })
+}
+
+test "a mistake costs no turn" with scenarios {
+  with_game(() => {
+    game = transcript("nobody\n  DEV \nup\n\nn n\nhelp\n")
+    expect game.count("That's nobody here.") == 1 and game.count("That isn't a step.") == 3
+    expect game.count("The only cover") == 2 and not game.contains("\nThe seeker looks")
+  })
+}
+
+test "quitting and running out of input both end the game" with scenarios {
+  with_game(() => {
+    expect transcript(each("", "quit\n", "ada\n", "ada\nquit\nstay\n"))
+      .ends_with("You go home early.\n")
+  })
 }

@@ -74,6 +74,11 @@ pub table Heading | letters: Str | eastward: Span | northward: Span {
 
 pub fn Heading.offset(self) -> Offset { Offset { east: @eastward, north: @northward } }
 
+// Clockwise, in eighths of a circle.
+pub fn Heading.turned(self, eighths: Int) -> Heading {
+  Heading.all[(Int(self) + eighths).floor_mod(8)]
+}
+
 // The shorter way around, in eighths of a circle.
 pub fn Heading.eighths_to(self, other: Heading) -> Int {
   apart = (Int(other) - Int(self)).abs()

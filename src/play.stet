@@ -1,21 +1,114 @@
 // The conversation with the player.
+import io
+import ./advice { describe_steps }
+import ./children { Child }
+import ./commands { Role, parse_role, parse_stride }
 import ./contest { Contest, computer_seeker }
-import ./drawing { overview }
-import ./reports { describe_ending, describe_look, describe_walk }
+import ./drawing { Picture, overview }
+import ./reports { describe_ending, describe_look, describe_looks, describe_refusal, describe_walk }
+import ./round { looks }
+import ./rules { map_key, rules }
+
+// The player has typed quit, or their input has ended.
+type Quit {}
 
 pub fn play(seed: Int) {
-  Console.print("NOTHING TO HIDE BEHIND (seed {seed})")
-  var contest = Contest.new(seed), seeker = computer_seeker(seed)
+  Console.print("NOTHING TO HIDE BEHIND (seed {seed})\n\n{rules()}")
+  var input = io.stdin()
+  play_round(seed, edit input) catch Quit(_) { Console.print("You go home early.") }
+}
+
+fn play_round(seed: Int, edit input: io.Reader) {
+  player: Child? = match ask_role(edit input) {
+    :hider(child) => child
+    :watcher => none
+  }
+
+  var contest = Contest.new(seed), seeker = computer_seeker(seed), is_skipping = false
   while contest.round.stage is not :over {
     plan = seeker.plan()
     Console.print("\n" + describe_walk(contest.round.turn, contest.round.seeker.spot, plan.spot))
-    contest.walk(plan.spot) catch _ { panic("the seeker's walk is allowed") }
-    contest.scurry(none)
-    verdicts = contest.look(plan.facing) catch _ { panic("the seeker's look is allowed") }
+    contest.walk(plan.spot) catch _ { panic("the computer seeker's walk is allowed") }
+    contest.scurry(player)
+    if contest.round.stage is :step(at) {
+      ask_step(edit contest, at, edit input)
+      contest.scurry(player)
+    }
+
+    verdicts = contest.look(plan.facing) catch _ { panic("the computer seeker's look is allowed") }
     seeker.notice(contest.round.glimpse())
-    Console.print(overview(contest.round.seeker, contest.round.hiders).beside([]))
-    Console.print(describe_look(contest, verdicts))
+
+    // A player who's still hiding gets the map with their next step.
+    is_hiding = contest.round.hiders.any(hider => player == hider.child and not hider.is_caught)
+    is_over = contest.round.stage is :over
+    if is_over or not (is_hiding or is_skipping) {
+      picture = Picture { ..overview(contest.round.seeker, contest.round.hiders), player }
+      Console.print(picture.beside(map_key(picture)))
+    }
+
+    Console.print(describe_look(contest, verdicts, player))
+    if not (is_over or is_hiding or is_skipping) { is_skipping = ask_to_skip(edit input) }
   }
 
-  Console.print("\n" + describe_ending(contest))
+  Console.print("\n" + describe_ending(contest, player))
+}
+
+// Returns the words of the reply in lower case, once it's neither help nor quit.
+fn ask(question: Str, edit input: io.Reader) -> List<Text> {
+  loop {
+    Console.print(question)
+    line = input.read_line() else fail Quit {}
+    words: List<Text> = line.utf8_lossy().words().map(word => word.lower_ascii())
+    match words {
+      ["quit"] => fail Quit {}
+      ["help"] | ["?"] => Console.print(rules())
+      else => return words
+    }
+  }
+}
+
+fn ask_role(edit input: io.Reader) -> Role {
+  loop {
+    words = ask("\nWho will you be? Type a hider's name, such as Dev, or watch.", edit input)
+    if parse_role(words) is some(role) { return role }
+    Console.print("That's nobody here.")
+  }
+}
+
+fn ask_step(edit contest: Contest, at: Size, edit input: io.Reader) {
+  hider = contest.round.hiders[at]
+  picture = Picture {
+    eye: contest.round.seeker.spot,
+    looks: looks(contest.round.seeker),
+    hiders: contest.round.hiders,
+    measure: hider.child,
+    player: hider.child,
+  }
+
+  Console.print("The next look will be {describe_looks(contest.round.seeker)}.")
+  Console.print(picture.beside(describe_steps(contest.round, at) + [""] + map_key(picture)))
+
+  loop {
+    words = ask("Your step, {hider.child.title}? (n, ne, e, se, s, sw, w, nw or stay)", edit input)
+    stride = parse_stride(words) else {
+      Console.print("That isn't a step.")
+      continue
+    }
+
+    to = stride.from(hider.spot) else {
+      Console.print("That's off the plain.")
+      continue
+    }
+
+    contest.step(to) catch refusal {
+      Console.print(describe_refusal(refusal))
+      continue
+    }
+
+    return
+  }
+}
+
+fn ask_to_skip(edit input: io.Reader) -> Bool {
+  ask("Press Enter to watch the next turn, or type skip to hear the rest.", edit input) == ["skip"]
 }

@@ -2,8 +2,9 @@
 import ./children { Child }
 import ./contest { Contest }
 import ./plain { Heading, Spot }
-import ./round { last_turn }
+import ./round { Refusal, last_turn, looks }
 import ./scores { points_from }
+import ./sight { Pose }
 import ./verdicts { Fate, Verdict }
 
 // Joins words as in "a, b and c".
@@ -20,6 +21,19 @@ pub fn describe_walk(turn: Int, from: Spot, to: Spot) -> Text {
   "Turn {turn} of {last_turn}. The seeker {heading.map(way => "walks {way}") else "stands still"}."
 }
 
+pub fn describe_looks(seeker: Pose) -> Text {
+  in_prose(looks(seeker).map(look => look.facing.name), "or")
+}
+
+pub fn describe_refusal(refusal: Refusal) -> Text {
+  match refusal {
+    :too_far => "That's too far."
+    :taken_by(child) => "{child.title} is standing there."
+    :taken_by_seeker => "The seeker is standing there."
+    :turns_too_far => "You can't turn that far."
+  }
+}
+
 fn describe(fate: Fate) -> Text {
   match fate {
     :out_of_view => "out of view"
@@ -30,32 +44,34 @@ fn describe(fate: Fate) -> Text {
 }
 
 // A line for each hider, with the points that they've just earned and their total.
-pub fn describe_look(contest: Contest, verdicts: [Verdict]) -> Text {
+pub fn describe_look(contest: Contest, verdicts: [Verdict], player: Child?) -> Text {
   var lines: List<Text> = ["The seeker looks {contest.round.seeker.facing}."]
   for child in Child.all {
     fate =
       verdicts.first_where(verdict => verdict.child == child).map(verdict => describe(verdict.fate))
     earned = verdicts.sum(verdict => points_from(verdict, child))
     gain = if earned == 0 { "" } else { "(+{earned})" }
-    lines.push("{score_line(contest, child)} {gain.pad_end(6)} {fate else "(standing still)"}")
+    lines.push(
+      "{score_line(contest, child, player)} {gain.pad_end(6)} {fate else "(standing still)"}"
+    )
   }
 
   lines.join("\n")
 }
 
-fn score_line(contest: Contest, child: Child) -> Text {
-  who = "{child.title} ({contest.tempers[Int(child)]})"
+fn score_line(contest: Contest, child: Child, player: Child?) -> Text {
+  who = "{child.title} ({if player == child { "you" } else { contest.tempers[Int(child)].name }})"
   "  {who.pad_end(12)} {"{contest.scores.total(child)}".pad_start(3)}"
 }
 
-pub fn describe_ending(contest: Contest) -> Text {
+pub fn describe_ending(contest: Contest, player: Child?) -> Text {
   hiders = contest.round.hiders
   leaders = contest.scores.leaders()
   caught = hiders.count(hider => hider.is_caught)
   var lines: List<Text> = ["Final scores"]
   for hider in hiders.sorted_by(hider => -contest.scores.total(hider.child)) {
     lines.push(
-      "{score_line(contest, hider.child)}  {if hider.is_caught { "caught" } else { "free" }}"
+      "{score_line(contest, hider.child, player)}  {if hider.is_caught { "caught" } else { "free" }}"
     )
   }
 

@@ -94,6 +94,14 @@ fn next_to_step(hiders: [Hider], from: Int) -> Stage {
 
 pub fn can_swivel(from: Heading, to: Heading) -> Bool { from.eighths_to(to) <= max_swivel }
 
+// The looks that are open to a seeker who stands like this, from left to right.
+pub fn looks(seeker: Pose) -> List<Pose> {
+  List.filled_by(2 * max_swivel + 1, at => Pose {
+    ..seeker,
+    facing: seeker.facing.turned(at - max_swivel),
+  })
+}
+
 // Returns a verdict on each hider who was still free.
 pub fn Round.look(edit self, facing: Heading) -> List<Verdict> {
   require @stage is :look

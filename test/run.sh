@@ -2,6 +2,6 @@
 # Plays whole rounds with the built program, $PROGRAM.
 set -e
 
-"$PROGRAM" --seed 4 > out
+printf 'watch\nskip\n' | "$PROGRAM" --seed 4 > out
 grep -q 'hidden by' out
 tail -n 1 out | grep -q 'Ada wins!'

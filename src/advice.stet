@@ -1,0 +1,47 @@
+// The sight lines worked out for a human hider, as the computer hiders have them.
+import ./commands { Stride }
+import ./plain { Heading, Spot }
+import ./reports { names }
+import ./round { Round, looks }
+import ./scores { creeping_points }
+import ./verdicts { covers, judge }
+
+// A line for each step that the hider at position `at` could try, if nobody else were to move.
+pub fn describe_steps(round: Round, at: Size) -> List<Text> {
+  strides = Heading.all.map(heading => Stride { heading }) + [Stride { heading: none }]
+  strides.map(stride => {
+    word = stride.heading?.letters else "stay"
+    to = stride.from(round.hiders[at].spot) else return "{word.pad_end(4)} -"
+    if round.step_refusal(at, to) is not none { return "{word.pad_end(4)} -" }
+    "{word.pad_end(4)} {describe_safety(round, at, to)}{describe_victims(round, at, to)}"
+  })
+}
+
+fn describe_safety(round: Round, at: Size, to: Spot) -> Text {
+  child = round.hiders[at].child
+  others = round.hiders.filter(other => other.child != child)
+  in_the_way = covers(round.seeker.spot, others, child.at(to))
+  watching = looks(round.seeker).count(look => look.has_in_view(to))
+  paces = Size(round.seeker.spot.paces_to(to))
+  points =
+    "+{creeping_points(paces, is_hidden: watching > 0 and not in_the_way.is_empty())}".pad_end(3)
+
+  if watching == 0 { return "{points} out of view" }
+  if not in_the_way.is_empty() { return "{points} behind {names(in_the_way)}" }
+  if watching == looks(round.seeker).size { return "    seen for sure" }
+  "{points} seen by {watching} of {looks(round.seeker).size} looks"
+}
+
+// Names those whom the step would betray, if the seeker looked their way.
+fn describe_victims(round: Round, at: Size, to: Spot) -> Text {
+  var after = copy round.hiders
+  after[at].spot = to
+  victims = after.filter(other => {
+    not other.is_caught and looks(round.seeker).any(look => {
+      judge(look, round.before_steps, after, other).fate is :caught(traitors)
+        and traitors.has(after[at].child)
+    })
+  })
+
+  if victims.is_empty() { "" } else { ", exposes {names(victims.map(victim => victim.child))}" }
+}

@@ -1,0 +1,25 @@
+import ./scenes { free, scene, statue }
+
+test "the advice covers each step" {
+  var round = scene([free(:ada, 2, 7), free(:dev, 2, 6), statue(:gus, 0, 4)])
+  round.walk(round.seeker.spot)
+  round.step(round.hiders[0].spot)
+  expect describe_steps(round, 1) == [
+    "n    -",
+    "ne   +0  seen by 2 of 3 looks, exposes Ada",
+    "e    +0  seen by 2 of 3 looks, exposes Ada",
+    "se   +1  seen by 2 of 3 looks, exposes Ada",
+    "s    +1  seen by 2 of 3 looks",
+    "sw   +2  behind Gus",
+    "w    +0  behind Gus, exposes Ada",
+    "nw   +0  behind Gus, exposes Ada",
+    "stay +0  seen by 2 of 3 looks",
+  ]
+}
+
+test "straight ahead there's no escape, and straight behind no danger" {
+  (north, expected) = each((3, "stay     seen for sure"), (-3, "stay +3  out of view"))
+  var round = scene([free(:ada, 0, north)])
+  round.walk(round.seeker.spot)
+  expect describe_steps(round, 0).last() == expected
+}

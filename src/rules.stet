@@ -1,0 +1,35 @@
+// The rules and the map's key, as they're told to the player.
+import ./children { Child }
+import ./drawing { Picture }
+import ./reports { names }
+import ./round { last_turn }
+import ./scores { betrayal_points, scoring_range, shelter_points }
+
+pub fn rules() -> Text {
+  """
+    The hiders, from smallest to largest, are {names(Child.all)}.
+    The only cover is a larger child. In each of {last_turn} turns:
+      1. The seeker walks a pace, with eyes shut.
+      2. The hiders each step a pace, smallest first, so your cover moves after you.
+      3. The seeker looks ahead, or an eighth of a turn to the left or the right.
+         Anyone in view with no cover is caught, and stands still from then on.
+    A graze goes to the hider, at a shoulder or at the edge of the view.
+
+    At each look, a hider scores:
+      {scoring_range} for being 1 pace from the seeker, down to 1 at {scoring_range} paces, if they stay free
+        (and double that if they're in view, but hidden)
+      {shelter_points} for each child they hide, even after they're caught themselves
+      {betrayal_points} for each child who's caught because they sidestepped
+    The seeker wins by catching everyone. Otherwise the top score wins.
+    Type help or quit at any time.
+    """
+}
+
+pub fn map_key(picture: Picture) -> List<Text> {
+  [
+    "@ seeker, A free, a caught",
+    if picture.looks.size == 1 { ". in view" } else { ". in one look, : in more" },
+    "# caught cover for {picture.measure.title}",
+    "+ cover that can still move",
+  ]
+}

@@ -23,12 +23,12 @@ const seeker_stream = 1
 
 const first_pose = Pose { spot: middle, facing: :north }
 
+// The hiders start well behind the seeker's back, where the first look can't find them.
+fn is_starting_spot(spot: Spot) -> Bool { spot.east.abs() <= 4 and -6 <= spot.north <= -3 }
+
 pub fn Contest.new(seed: Int) -> Contest {
   var rng = random.stream(seed, hiders_stream)
-  spots = rng.sample(
-    plain.spots.filter(spot => 3 <= middle.paces_to(spot) <= 5 and spot.north < 0),
-    Child.all.size,
-  )
+  spots = rng.sample(plain.spots.filter(is_starting_spot), Child.all.size)
   hiders = Child.all.map(child => Hider { child, spot: spots[Int(child)] })
   var tempers: List<Temper> = [:timid, :loyal, :loyal, :bold, :sly, :sly, :sly]
   rng.shuffle(edit tempers)

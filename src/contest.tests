@@ -44,3 +44,11 @@ test "the referee agrees, however the seeker wanders" (seed: Int, moves: List<(H
     })
   }
 }
+
+test "no first look reaches a starting spot" {
+  for eye in middle.within(round.seeker_paces) {
+    for look in round.looks(Pose { ..first_pose, spot: eye }) {
+      expect not plain.spots.any(spot => is_starting_spot(spot) and look.has_in_view(spot))
+    }
+  }
+}

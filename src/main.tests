@@ -14,8 +14,8 @@ test "a seed repeats a round, and each turn says who was hidden by whom" with sc
   with_game(() => {
     game = transcript("watch\nskip\n")
     expect game == transcript("watch\nskip\n")
-    expect game.contains("  Ada (sly)     21 (+10)  hidden by Finn\n")
-    expect game.ends_with("It's suppertime, with 6 of 7 caught. Ada wins!\n")
+    expect game.contains("  Ada (sly)     21 (+4)   hidden by Elsa and Finn\n")
+    expect game.ends_with("It's suppertime, with 5 of 7 caught. Dev wins!\n")
   })
 }
 

@@ -4,4 +4,4 @@ set -e
 
 printf 'watch\nskip\n' | "$PROGRAM" --seed 4 > out
 grep -q 'hidden by' out
-tail -n 1 out | grep -q 'Ada wins!'
+tail -n 1 out | grep -q 'Dev wins!'

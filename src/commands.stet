@@ -2,7 +2,7 @@
 import ./children { Child }
 import ./plain { Heading, Spot }
 
-pub type Role = hider(Child) | watcher
+pub type Role = seeker | hider(Child) | watcher
 
 // A heading to step in, or none to stay put.
 pub data Stride { heading: Heading? }
@@ -15,6 +15,7 @@ pub fn Stride.from(self, spot: Spot) -> Spot? {
 
 pub fn parse_role(words: [Text]) -> Role? {
   [word] = words else return none
+  if word == "seeker" { return :seeker }
   if word == "watch" { return :watcher }
   :hider(try Child.from_name(word))
 }
@@ -26,4 +27,24 @@ fn parse_heading(word: Str) -> Heading? {
 pub fn parse_stride(words: [Text]) -> Stride? {
   [word] = words else return none
   Stride { heading: if word == "stay" { none } else { try parse_heading(word) } }
+}
+
+// Reads a step and then a look, as in "ne left" or "stay nw". With no look the seeker keeps
+// `facing`, and "left" or "right" alone takes no step.
+pub fn parse_search(words: [Text], facing: Heading) -> (Stride, Heading)? {
+  match words {
+    [look] if look is "left" | "right" => (Stride { heading: none }, try parse_look(look, facing))
+    [_] => (try parse_stride(words), facing)
+    [_, look] => (try parse_stride(words[..1]), try parse_look(look, facing))
+    else => none
+  }
+}
+
+fn parse_look(word: Str, facing: Heading) -> Heading? {
+  match word {
+    "left" => facing.turned(-1)
+    "right" => facing.turned(1)
+    "ahead" => facing
+    else => parse_heading(word)
+  }
 }

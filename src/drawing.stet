@@ -18,6 +18,13 @@ pub fn overview(seeker: Pose, hiders: [Hider]) -> Picture {
   Picture { eye: seeker.spot, looks: [seeker], hiders, measure }
 }
 
+// What a human seeker is shown.
+pub fn seeker_view(seeker: Pose, hiders: [Hider]) -> Picture {
+  claim every hider in result.hiders { hider.is_caught }
+
+  Picture { ..overview(seeker, hiders), hiders: hiders.filter(hider => hider.is_caught) }
+}
+
 pub fn Picture.lines(self) -> List<Text> {
   edge = "+{"-".repeat(4 * half_width + 3)}+"
   var lines: List<Text> = [edge]

@@ -47,3 +47,26 @@ test "quitting and running out of input both end the game" with scenarios {
       .ends_with("You go home early.\n")
   })
 }
+
+test "a seeker hears who was hidden by whom, and sees no free hider or score till the end"
+    with scenarios {
+  with_game(() => {
+    game = transcript("seeker\n" + "left\n".repeat(20))
+    (round, some(ending)) = game.cut_text("Here's where") else panic("the round never ends")
+    expect round.contains("hidden by") and round.contains("CAUGHT") and not round.contains("(+")
+    for line in round.lines().filter(line => line.starts_with("|")) {
+      expect line[..41] == line[..41].lower_ascii()
+    }
+
+    expect ending.contains("Final scores")
+  })
+}
+
+test "a seeker's refused move changes nothing" with scenarios {
+  with_game(() => {
+    game = transcript("seeker\ne s\nfly\n" + "n\n".repeat(8))
+    expect game.contains("You can't turn that far.") and game.contains("That isn't a step and")
+    expect game.count("You look north.") == 7 and game.count("That's off the plain.") == 1
+    expect game.contains("|                   @                   |  . in view")
+  })
+}

@@ -2,12 +2,16 @@
 import io
 import ./advice { describe_steps }
 import ./children { Child }
-import ./commands { Role, parse_role, parse_stride }
+import ./commands { Role, parse_role, parse_search, parse_stride }
 import ./contest { Contest, computer_seeker }
-import ./drawing { Picture, overview }
-import ./reports { describe_ending, describe_look, describe_looks, describe_refusal, describe_walk }
-import ./round { looks }
+import ./drawing { Picture, overview, seeker_view }
+import ./reports {
+  describe_ending, describe_look, describe_look_to_seeker, describe_looks, describe_refusal,
+  describe_walk,
+}
+import ./round { Round, can_swivel, last_turn, looks }
 import ./rules { map_key, rules }
+import ./sight { Pose }
 
 // The player has typed quit, or their input has ended.
 type Quit {}
@@ -15,15 +19,37 @@ type Quit {}
 pub fn play(seed: Int) {
   Console.print("NOTHING TO HIDE BEHIND (seed {seed})\n\n{rules()}")
   var input = io.stdin()
-  play_round(seed, edit input) catch Quit(_) { Console.print("You go home early.") }
+  play_role(seed, edit input) catch Quit(_) { Console.print("You go home early.") }
 }
 
-fn play_round(seed: Int, edit input: io.Reader) {
-  player: Child? = match ask_role(edit input) {
-    :hider(child) => child
-    :watcher => none
+fn play_role(seed: Int, edit input: io.Reader) {
+  match ask_role(edit input) {
+    :seeker => seek(seed, edit input)
+    :hider(child) => hide_or_watch(seed, child, edit input)
+    :watcher => hide_or_watch(seed, none, edit input)
+  }
+}
+
+fn seek(seed: Int, edit input: io.Reader) {
+  var contest = Contest.new(seed)
+  while contest.round.stage is not :over {
+    Console.print(
+      "\nTurn {contest.round.turn} of {last_turn}. You're facing {contest.round.seeker.facing}."
+    )
+    show(seeker_view(contest.round.seeker, contest.round.hiders))
+    plan = ask_search(contest.round, edit input)
+    contest.walk(plan.spot) catch _ { panic("the walk was checked when it was typed") }
+    contest.scurry(none)
+    verdicts = contest.look(plan.facing) catch _ { panic("the look was checked when it was typed") }
+    Console.print(describe_look_to_seeker(plan.facing, verdicts))
   }
 
+  Console.print("\nHere's where everyone ended up.")
+  show(overview(contest.round.seeker, contest.round.hiders))
+  Console.print("\n" + describe_ending(contest, none))
+}
+
+fn hide_or_watch(seed: Int, player: Child?, edit input: io.Reader) {
   var contest = Contest.new(seed), seeker = computer_seeker(seed), is_skipping = false
   while contest.round.stage is not :over {
     plan = seeker.plan()
@@ -42,8 +68,7 @@ fn play_round(seed: Int, edit input: io.Reader) {
     is_hiding = contest.round.hiders.any(hider => player == hider.child and not hider.is_caught)
     is_over = contest.round.stage is :over
     if is_over or not (is_hiding or is_skipping) {
-      picture = Picture { ..overview(contest.round.seeker, contest.round.hiders), player }
-      Console.print(picture.beside(map_key(picture)))
+      show(Picture { ..overview(contest.round.seeker, contest.round.hiders), player })
     }
 
     Console.print(describe_look(contest, verdicts, player))
@@ -52,6 +77,8 @@ fn play_round(seed: Int, edit input: io.Reader) {
 
   Console.print("\n" + describe_ending(contest, player))
 }
+
+fn show(picture: Picture) { Console.print(picture.beside(map_key(picture))) }
 
 // Returns the words of the reply in lower case, once it's neither help nor quit.
 fn ask(question: Str, edit input: io.Reader) -> List<Text> {
@@ -69,7 +96,7 @@ fn ask(question: Str, edit input: io.Reader) -> List<Text> {
 
 fn ask_role(edit input: io.Reader) -> Role {
   loop {
-    words = ask("\nWho will you be? Type a hider's name, such as Dev, or watch.", edit input)
+    words = ask("\nWho will you be? Type seeker, a hider's name such as Dev, or watch.", edit input)
     if parse_role(words) is some(role) { return role }
     Console.print("That's nobody here.")
   }
@@ -106,6 +133,30 @@ fn ask_step(edit contest: Contest, at: Size, edit input: io.Reader) {
     }
 
     return
+  }
+}
+
+fn ask_search(round: Round, edit input: io.Reader) -> Pose {
+  Pose { spot, facing } = round.seeker
+  question =
+    "Your step and look? (such as sw left, stay right, or e to keep facing {facing.letters})"
+  loop {
+    (stride, look) = parse_search(ask(question, edit input), facing) else {
+      Console.print("That isn't a step and a look.")
+      continue
+    }
+
+    to = stride.from(spot) else {
+      Console.print("That's off the plain.")
+      continue
+    }
+
+    refusal = if can_swivel(facing, look) { round.walk_refusal(to) } else { :turns_too_far }
+    if refusal is some(reason) {
+      Console.print(describe_refusal(reason))
+    } else {
+      return Pose { spot: to, facing: look }
+    }
   }
 }
 

@@ -59,6 +59,12 @@ pub fn describe_look(contest: Contest, verdicts: [Verdict], player: Child?) -> T
   lines.join("\n")
 }
 
+// This leaves out the points, which would tell the seeker how close each hider is.
+pub fn describe_look_to_seeker(facing: Heading, verdicts: [Verdict]) -> Text {
+  lines = verdicts.map(verdict => "  {verdict.child.title.pad_end(5)} {describe(verdict.fate)}")
+  "You look {facing}.\n{lines.join("\n")}"
+}
+
 fn score_line(contest: Contest, child: Child, player: Child?) -> Text {
   who = "{child.title} ({if player == child { "you" } else { contest.tempers[Int(child)].name }})"
   "  {who.pad_end(12)} {"{contest.scores.total(child)}".pad_start(3)}"

@@ -21,15 +21,19 @@ pub fn rules() -> Text {
       {shelter_points} for each child they hide, even after they're caught themselves
       {betrayal_points} for each child who's caught because they sidestepped
     The seeker wins by catching everyone. Otherwise the top score wins.
+
+    A step is n, ne, e, se, s, sw, w, nw or stay. The seeker may add a look to it:
+    left, right, or the way to face.
     Type help or quit at any time.
     """
 }
 
 pub fn map_key(picture: Picture) -> List<Text> {
-  [
+  var key: List<Text> = [
     "@ seeker, A free, a caught",
     if picture.looks.size == 1 { ". in view" } else { ". in one look, : in more" },
     "# caught cover for {picture.measure.title}",
-    "+ cover that can still move",
   ]
+  if picture.hiders.any(hider => not hider.is_caught) { key.push("+ cover that can still move") }
+  key
 }

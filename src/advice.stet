@@ -1,7 +1,7 @@
 // The sight lines worked out for a human hider, as the computer hiders have them.
+import ./children { Child }
 import ./commands { Stride }
 import ./plain { Heading, Spot }
-import ./reports { names }
 import ./round { Round, looks }
 import ./scores { creeping_points }
 import ./verdicts { covers, judge }
@@ -27,9 +27,9 @@ fn describe_safety(round: Round, at: Size, to: Spot) -> Text {
     "+{creeping_points(paces, is_hidden: watching > 0 and not in_the_way.is_empty())}".pad_end(3)
 
   if watching == 0 { return "{points} out of view" }
-  if not in_the_way.is_empty() { return "{points} behind {names(in_the_way)}" }
+  if not in_the_way.is_empty() { return "{points} behind {initials(in_the_way)}" }
   if watching == looks(round.seeker).size { return "    seen for sure" }
-  "{points} seen by {watching} of {looks(round.seeker).size} looks"
+  "{points} risk {watching}/{looks(round.seeker).size}"
 }
 
 // Names those whom the step would betray, if the seeker looked their way.
@@ -43,5 +43,8 @@ fn describe_victims(round: Round, at: Size, to: Spot) -> Text {
     })
   })
 
-  if victims.is_empty() { "" } else { ", exposes {names(victims.map(victim => victim.child))}" }
+  if victims.is_empty() { "" } else { ", exposes {initials(victims.map(victim => victim.child))}" }
 }
+
+// Whole names wouldn't fit beside the map in 80 columns.
+fn initials(children: [Child]) -> Text { children.map(child => child.initial()).join(" ") }

@@ -6,14 +6,14 @@ test "the advice covers each step" {
   round.step(round.hiders[0].spot)
   expect describe_steps(round, 1) == [
     "n    -",
-    "ne   +0  seen by 2 of 3 looks, exposes Ada",
-    "e    +0  seen by 2 of 3 looks, exposes Ada",
-    "se   +1  seen by 2 of 3 looks, exposes Ada",
-    "s    +1  seen by 2 of 3 looks",
-    "sw   +2  behind Gus",
-    "w    +0  behind Gus, exposes Ada",
-    "nw   +0  behind Gus, exposes Ada",
-    "stay +0  seen by 2 of 3 looks",
+    "ne   +0  risk 2/3, exposes A",
+    "e    +0  risk 2/3, exposes A",
+    "se   +1  risk 2/3, exposes A",
+    "s    +1  risk 2/3",
+    "sw   +2  behind G",
+    "w    +0  behind G, exposes A",
+    "nw   +0  behind G, exposes A",
+    "stay +0  risk 2/3",
   ]
 }
 

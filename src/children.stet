@@ -13,6 +13,8 @@ pub table Child | title: Str | girth: Girth {
   gus           | "Gus"      | 9
 }
 
+pub fn Child.initial(self) -> Text { @title.first_bytes(1) }
+
 pub fn Child.at(self, spot: Spot) -> Figure { Figure { spot, girth: @girth } }
 
 pub data Hider { child: Child, spot: Spot, is_caught: Bool = false }

@@ -48,8 +48,8 @@ fn Picture.row(self, north: plain.North) -> Text {
 fn Picture.symbol(self, spot: Spot) -> Text {
   if spot == @eye { return "@" }
   if @hiders.first_where(hider => hider.spot == spot) is some(hider) {
-    initial = hider.child.title.first_bytes(1)
-    return if hider.is_caught { initial.lower_ascii() } else { initial.upper_ascii() }
+    initial = hider.child.initial()
+    return if hider.is_caught { initial.lower_ascii() } else { initial }
   }
 
   watching = @looks.count(look => look.has_in_view(spot))

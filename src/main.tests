@@ -70,3 +70,11 @@ test "a seeker's refused move changes nothing" with scenarios {
     expect game.contains("|                   @                   |  . in view")
   })
 }
+
+test "the seeker wins by catching everyone" with scenarios {
+  with_game(() => {
+    game = transcript("watch\nskip\n", seed: 8)
+    expect game.count("CAUGHT") == 7
+    expect game.ends_with("Everyone is caught by turn 6. The seeker wins!\n")
+  })
+}

@@ -54,6 +54,10 @@ fn hide_or_watch(seed: Int, player: Child?, edit input: io.Reader) {
   while contest.round.stage is not :over {
     plan = seeker.plan()
     Console.print("\n" + describe_walk(contest.round.turn, contest.round.seeker.spot, plan.spot))
+    if contest.round.hiders.any(hider => player == hider.child and hider.spot == plan.spot) {
+      Console.print("You duck around the seeker, to the spot that they left.")
+    }
+
     contest.walk(plan.spot) catch _ { panic("the computer seeker's walk is allowed") }
     contest.scurry(player)
     if contest.round.stage is :step(at) {
@@ -113,7 +117,8 @@ fn ask_step(edit contest: Contest, at: Size, edit input: io.Reader) {
   }
 
   Console.print("The next look will be {describe_looks(contest.round.seeker)}.")
-  Console.print(picture.beside(describe_steps(contest.round, at) + [""] + map_key(picture)))
+  advice = describe_steps(contest.round, at)
+  Console.print(picture.beside(["If nobody else moves:"] + advice + [""] + map_key(picture)))
 
   loop {
     words = ask("Your step, {hider.child.title}? (n, ne, e, se, s, sw, w, nw or stay)", edit input)

@@ -7,10 +7,10 @@ import ./scores { betrayal_points, scoring_range, shelter_points }
 
 pub fn rules() -> Text {
   """
-    The hiders, from smallest to largest, are {names(Child.all)}.
+    From small to large, the hiders are {names(Child.all)}.
     The only cover is a larger child. In each of {last_turn} turns:
       1. The seeker walks a pace, with eyes shut.
-      2. The hiders each step a pace, smallest first, so your cover moves after you.
+      2. The hiders each step a pace, smallest first, so cover moves after you.
       3. The seeker looks ahead, or an eighth of a turn to the left or the right.
          Anyone in view with no cover is caught, and stands still from then on.
     A graze goes to the hider, at a shoulder or at the edge of the view.
@@ -23,7 +23,8 @@ pub fn rules() -> Text {
     The seeker wins by catching everyone. Otherwise the top score wins.
 
     A step is n, ne, e, se, s, sw, w, nw or stay. The seeker may add a look to it:
-    left, right, or the way to face.
+    left, right, or the way to face. A hider's risk is how many of the three looks
+    would catch them.
     Type help or quit at any time.
     """
 }

@@ -6,6 +6,8 @@ import ./sight { Pose }
 import ./verdicts { Verdict, is_in_plain_sight, is_seen, judge }
 
 pub const last_turn = 20
+
+// The commands and the reports take a move to be one pace.
 pub const seeker_paces = 1
 pub const hider_paces = 1
 
@@ -40,6 +42,10 @@ fn stand_apart(seeker: Spot, hiders: [Hider]) -> Bool {
   }
 }
 
+spec fn nobody_is_newly_caught(before: [Hider], after: [Hider]) -> Bool {
+  after.size == before.size and every at, hider in after { hider.is_caught == before[at].is_caught }
+}
+
 pub fn Round.new(seeker: Pose, take hiders: List<Hider>) -> Round {
   require stand_apart(seeker.spot, hiders)
   require every at in 1..hiders.size { hiders[at - 1].child.girth < hiders[at].child.girth }
@@ -57,6 +63,9 @@ pub fn Round.walk_refusal(self, to: Spot) -> Refusal? {
 // A free hider who's in the way ducks around to the spot that the seeker left.
 pub fn Round.walk(edit self, to: Spot) {
   require @stage is :walk
+
+  claim nobody_is_newly_caught(old @hiders, @hiders)
+  claim if succeeds { @seeker.spot == to and @before_steps == @hiders }
 
   if @walk_refusal(to) is some(refusal) { fail refusal }
   if @hiders.find_where(hider => hider.spot == to) is some(at) { @hiders[at].spot = @seeker.spot }
@@ -77,6 +86,9 @@ pub fn Round.step_refusal(self, at: Size, to: Spot) -> Refusal? {
 // Moves the hider whose go it is.
 pub fn Round.step(edit self, to: Spot) {
   require @stage is :step(_)
+
+  claim nobody_is_newly_caught(old @hiders, @hiders)
+  claim @seeker == old @seeker and @before_steps == old @before_steps
 
   :step(at) = @stage else panic("the stage is required to be a step")
   if @step_refusal(at, to) is some(refusal) { fail refusal }

@@ -50,6 +50,18 @@ pub fn judge(seeker: Pose, before_steps: [Hider], hiders: [Hider], hider: Hider)
   Verdict { child: hider.child, paces: seeker.spot.paces_to(hider.spot), fate }
 }
 
+// Whoever is named as cover is at least as large as the child they hid.
+pub proof fn nobody_hides_a_larger_child(
+  seeker: Pose,
+  before_steps: [Hider],
+  hiders: [Hider],
+  hider: Hider,
+) {
+  claim if judge(seeker, before_steps, hiders, hider).fate is :hidden(named) {
+    not named.is_empty() and every child in named { child.girth >= hider.child.girth }
+  }
+}
+
 pub fn is_seen(seeker: Pose, hiders: [Hider], hider: Hider) -> Bool {
   claim result == is_in_plain_sight(seeker, hiders, hider)
 

@@ -15,3 +15,20 @@
 5. The computer seeker doesn't cheat: it knows only what it has seen.
 6. When the game says that someone hid me or betrayed me, they really did.
 7. Creeping closer never scores less.
+
+## Other rules
+- A game is one round, on a plain of 19 by 15 spots that nobody can leave. A diagonal step is one
+  pace.
+- The seeker starts in the middle, facing north. The hiders start 3 to 6 paces behind, where the
+  first look can't reach.
+- A sight line runs from the seeker's spot to the middle of a child, however far away. Children are
+  discs, from 0.3 paces in radius for Ada to 0.9 for Gus.
+- A child just outside the view can still hide one inside it, with a shoulder.
+- A free hider in the seeker's way ducks around to the spot that the seeker left, and still gets
+  their step. A caught one blocks the way.
+- A betrayal counts whether or not it was meant, and even if the traitor is caught by the same
+  look. Several traitors each get the full points.
+- A caught hider can win on points, and a tie is shared.
+- A human seeker is shown no scores and no free hider's place until the round ends.
+- A move that's refused or not understood costs no turn. The end of the input quits, with exit
+  code 0.

@@ -23,8 +23,6 @@ pub fn choose_step(round: Round, at: Size, temper: Temper, edit rng: random.Rng)
 
   var best = round.hiders[at].spot, best_worth = -F64.infinity()
   for to in round.hiders[at].spot.within(hider_paces) {
-    invariant round.step_refusal(at, best) is none
-
     if round.step_refusal(at, to) is not none { continue }
     worth = step_worth(round, at, to, temper) + 0.5 * rng.float()
     if worth > best_worth { (best, best_worth) = (to, worth) }

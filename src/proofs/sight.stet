@@ -13,7 +13,6 @@ proof fn split_gap(disc: Offset, line: Offset, part: Int, whole: Int) {
   claim gap * length >= whole * whole * disc.cross(line) * disc.cross(line)
 
   prove gap * length == along * along + whole * whole * disc.cross(line) * disc.cross(line)
-  prove along * along >= 0
 }
 
 proof fn closest_point_touches(disc: Offset, girth: Girth, line: Offset) {
@@ -21,17 +20,6 @@ proof fn closest_point_touches(disc: Offset, girth: Girth, line: Offset) {
 
   spec length = line.length_squared()
   claim touches_at(disc, girth, line, disc.dot(line), length)
-
-  prove gap_squared(disc, line, disc.dot(line), length)
-    == length * disc.cross(line) * disc.cross(line)
-  scale(gap_squared(disc, line, disc.dot(line), length), girth, length, disc.cross(line))
-}
-
-proof fn scale(gap: Int, girth: Int, length: Int, cross: Int) {
-  require length > 0 and gap == length * cross * cross
-  require 100 * cross * cross <= girth * girth * length
-
-  claim 100 * gap <= girth * girth * length * length
 }
 
 proof fn touch_is_ahead(

@@ -1,7 +1,7 @@
 // The plain as lines of text, with north at the top.
 import ./children { Child, Hider }
 import ./plain { Spot, half_height, half_width }
-import ./sight { Pose }
+import ./sight { Pose, hides }
 import ./verdicts { is_covered }
 
 pub data Picture {
@@ -52,12 +52,29 @@ fn Picture.symbol(self, spot: Spot) -> Text {
     return if hider.is_caught { initial.lower_ascii() } else { initial }
   }
 
+  @ground(spot)
+}
+
+// The symbol for a spot where nobody stands.
+fn Picture.ground(self, spot: Spot) -> Str {
+  // Ground in view is marked as cover exactly where a larger child blocks the line to it.
+  spec is_watched = any look in @looks { look.has_in_view(spot) }
+  claim (result == "#" or result == "+")
+    == (is_watched and any hider in @hiders { @is_cover_at(hider, spot) })
+  claim (result == "#")
+    == (is_watched and any hider in @hiders { hider.is_caught and @is_cover_at(hider, spot) })
+
   watching = @looks.count(look => look.has_in_view(spot))
   if watching == 0 { return " " }
   target = @measure.at(spot)
-  if is_covered(@eye, @hiders.filter(hider => hider.is_caught), target) { return "#" }
-  if is_covered(@eye, @hiders.filter(hider => hider.child != @measure), target) { return "+" }
+  others = @hiders.filter(hider => hider.child != @measure)
+  if is_covered(@eye, others.filter(hider => hider.is_caught), target) { return "#" }
+  if is_covered(@eye, others, target) { return "+" }
   if watching == 1 { "." } else { ":" }
+}
+
+spec fn Picture.is_cover_at(self, hider: Hider, spot: Spot) -> Bool {
+  hider.child.girth > @measure.girth and hides(@eye, hider.figure(), @measure.at(spot))
 }
 
 // Sets `notes` to the right of the map.

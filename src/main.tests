@@ -78,3 +78,12 @@ test "the seeker wins by catching everyone" with scenarios {
     expect game.ends_with("Everyone is caught by turn 6. The seeker wins!\n")
   })
 }
+
+test "once everyone is caught, the map doesn't have Ada as her own cover" with scenarios {
+  with_game(() => {
+    expect transcript("watch\nskip\n", seed: 14).contains("""
+      | . . . . . f . g b d . a c . . . . . . |
+      | . . . . # # . # # # . . # # . . . . . |
+      """)
+  })
+}

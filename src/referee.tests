@@ -1,7 +1,7 @@
 // A referee with a ruler and a protractor, who shares no code with the game. The floats allow 1e-9
 // for a graze, and on this plain no miss comes nearly that close.
 import math { pi }
-import ./children { Hider }
+import ./children { Child, Hider }
 import ./plain { Spot }
 import ./sight { Figure, Pose }
 import ./verdicts { Fate }
@@ -20,17 +20,58 @@ pub fn is_in_view(seeker: Pose, spot: Spot) -> Bool {
   spot != seeker.spot and off_center < 2.0.atan() - 1e-9
 }
 
+// Those who'd hide `child` at `spot`. Only a larger child is cover, and the names run from small to
+// large.
+pub fn covers(eye: Spot, hiders: [Hider], child: Child, spot: Spot) -> List<Hider> {
+  hiders.filter(other => {
+    other.child.title > child.title
+      and blocks(eye, figure(other.child, other.spot), figure(child, spot))
+  })
+}
+
+fn figure(child: Child, spot: Spot) -> Figure { Figure { spot, girth: 3 + Int(child) } }
+
 // What becomes of a free child when the seeker looks.
-pub fn fate(seeker: Pose, before_steps: [Hider], hiders: [Hider], child: Hider) -> Fate {
-  if not is_in_view(seeker, child.spot) { return :out_of_view }
+pub fn fate(seeker: Pose, before_steps: [Hider], hiders: [Hider], hider: Hider) -> Fate {
+  if not is_in_view(seeker, hider.spot) { return :out_of_view }
   [now, before] = [hiders, before_steps].map(lineup => {
-    lineup
-      .filter(other => other.child != child.child)
-      .filter(other => blocks(seeker.spot, figure(other), figure(child)))
-      .map(other => other.child)
+    covers(seeker.spot, lineup, hider.child, hider.spot).map(other => other.child)
   }) else panic("there are two lineups")
 
   if now.is_empty() { :caught(before) } else { :hidden(now) }
 }
 
-fn figure(hider: Hider) -> Figure { Figure { spot: hider.spot, girth: hider.child.girth } }
+// The map as it should be drawn, with the cover that `measure` would have.
+pub fn map(
+  eye: Spot,
+  looks: [Pose],
+  hiders: [Hider],
+  measure: Child,
+  player: Child?,
+) -> List<Text> {
+  var rows = List.filled(15, "|{" ".repeat(39)}|".into_bytes())
+  for spot in plain.spots {
+    edit row = rows[7 - spot.north]
+    column = 20 + 2 * spot.east
+    if hiders.first_where(hider => hider.spot == spot) is some(hider) {
+      row[column] = if hider.is_caught { hider.child.name[0] } else { hider.child.title[0] }
+      if player == hider.child { (row[column - 1], row[column + 1]) = ('[', ']') }
+    } else {
+      row[column] = if spot == eye { '@' } else { ground(eye, looks, hiders, measure, spot) }
+    }
+  }
+
+  edge: List<Text> = ["+{"-".repeat(39)}+"]
+  edge + rows.map(row => row.utf8_lossy()) + edge
+}
+
+fn ground(eye: Spot, looks: [Pose], hiders: [Hider], measure: Child, spot: Spot) -> u8 {
+  watching = looks.count(look => is_in_view(look, spot))
+  if watching == 0 { return ' ' }
+  in_the_way = covers(eye, hiders, measure, spot)
+  if in_the_way.is_empty() {
+    return if watching == 1 { '.' } else { ':' }
+  }
+
+  if in_the_way.any(hider => hider.is_caught) { '#' } else { '+' }
+}

@@ -28,6 +28,11 @@ pub fn spot_at(east: Int, north: Int) -> Spot? {
 
 // A diagonal step is one pace too.
 pub fn Spot.paces_to(self, other: Spot) -> Int {
+  claim every paces: Int {
+    (result <= paces)
+      == (-paces <= other.east - @east <= paces and -paces <= other.north - @north <= paces)
+  }
+
   max((other.east - @east).abs(), (other.north - @north).abs())
 }
 

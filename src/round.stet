@@ -35,6 +35,11 @@ pub type Round {
       if before.is_caught { @hiders[at].is_caught and @hiders[at].spot == before.spot }
     }
   }
+  // Nobody joins, leaves, changes size or loses their place in the order of steps.
+  claim every method {
+    @hiders.size == (old @hiders).size
+      and every at, before in old @hiders { @hiders[at].child == before.child }
+  }
 
 fn stand_apart(seeker: Spot, hiders: [Hider]) -> Bool {
   every at in 0..hiders.size {
@@ -44,6 +49,25 @@ fn stand_apart(seeker: Spot, hiders: [Hider]) -> Bool {
 
 spec fn nobody_is_newly_caught(before: [Hider], after: [Hider]) -> Bool {
   after.size == before.size and every at, hider in after { hider.is_caught == before[at].is_caught }
+}
+
+// This leaves out `paces_to` and the constants above, so that a slip in those can't change it too.
+spec fn is_within_a_pace(from: Spot, to: Spot) -> Bool {
+  -1 <= to.east - from.east <= 1 and -1 <= to.north - from.north <= 1
+}
+
+// Whether `stage` is the step of the first free hider at or after position `from`, or the look if
+// there's none.
+spec fn is_next_go(stage: Stage, hiders: [Hider], from: Int) -> Bool {
+  match stage {
+    :step(next) => from <= next and every at, hider in hiders {
+      if from <= at < next { hider.is_caught }
+    }
+    :look => every at, hider in hiders {
+      if from <= at { hider.is_caught }
+    }
+    :walk | :over => false
+  }
 }
 
 pub fn Round.new(seeker: Pose, take hiders: List<Hider>) -> Round {
@@ -65,7 +89,20 @@ pub fn Round.walk(edit self, to: Spot) {
   require @stage is :walk
 
   claim nobody_is_newly_caught(old @hiders, @hiders)
+  claim succeeds
+    == (is_within_a_pace(old @seeker.spot, to)
+      and every hider in old @hiders { not (hider.is_caught and hider.spot == to) })
+  claim if fails { self == old self }
   claim if succeeds { @seeker.spot == to and @before_steps == @hiders }
+  claim if succeeds { is_next_go(@stage, @hiders, 0) }
+  claim @seeker.facing == old @seeker.facing and @turn == old @turn
+
+  // Nobody else moves, but for a duck.
+  claim if succeeds {
+    every at, before in old @hiders {
+      @hiders[at].spot == if before.spot == to { old @seeker.spot } else { before.spot }
+    }
+  }
 
   if @walk_refusal(to) is some(refusal) { fail refusal }
   if @hiders.find_where(hider => hider.spot == to) is some(at) { @hiders[at].spot = @seeker.spot }
@@ -88,7 +125,23 @@ pub fn Round.step(edit self, to: Spot) {
   require @stage is :step(_)
 
   claim nobody_is_newly_caught(old @hiders, @hiders)
-  claim @seeker == old @seeker and @before_steps == old @before_steps
+  claim @seeker == old @seeker and @before_steps == old @before_steps and @turn == old @turn
+  claim if old @stage is :step(mover) {
+    succeeds
+      == (is_within_a_pace((old @hiders)[mover].spot, to)
+        and to != @seeker.spot
+        and every other, hider in old @hiders { other == mover or hider.spot != to })
+  }
+
+  claim if fails { self == old self }
+  claim if succeeds and old @stage is :step(mover) { is_next_go(@stage, @hiders, mover + 1) }
+
+  // Nobody else moves.
+  claim if succeeds and old @stage is :step(mover) {
+    every other, before in old @hiders {
+      @hiders[other].spot == if other == mover { to } else { before.spot }
+    }
+  }
 
   :step(at) = @stage else panic("the stage is required to be a step")
   if @step_refusal(at, to) is some(refusal) { fail refusal }
@@ -104,7 +157,12 @@ fn next_to_step(hiders: [Hider], from: Int) -> Stage {
   :look
 }
 
-pub fn can_swivel(from: Heading, to: Heading) -> Bool { from.eighths_to(to) <= max_swivel }
+pub fn can_swivel(from: Heading, to: Heading) -> Bool {
+  // Of the eight headings, those under a right angle apart are at most 45 degrees apart.
+  claim result == (from.eastward * to.eastward + from.northward * to.northward > 0)
+
+  from.eighths_to(to) <= max_swivel
+}
 
 // The looks that are open to a seeker who stands like this, from left to right.
 pub fn looks(seeker: Pose) -> List<Pose> {
@@ -120,6 +178,14 @@ pub fn Round.look(edit self, facing: Heading) -> List<Verdict> {
 
   claim fails == not can_swivel(old @seeker.facing, facing)
   claim if succeeds { @seeker == Pose { spot: old @seeker.spot, facing } }
+  claim if fails { self == old self }
+  claim if succeeds {
+    if old @turn >= 20 or every hider in @hiders { hider.is_caught } {
+      @stage is :over and @turn == old @turn
+    } else {
+      @stage is :walk and @turn == old @turn + 1
+    }
+  }
 
   // A child is caught exactly when they're in view, and nobody blocks the line to them.
   claim if succeeds {

@@ -14,7 +14,9 @@
 4. Once caught, a child stands still, and is still cover.
 5. The computer seeker doesn't cheat: it knows only what it has seen.
 6. When the game says that someone hid me or betrayed me, they really did.
-7. Creeping closer never scores less.
+7. Being closer never earns me fewer points for creeping, if my fate is the same: hidden in view
+   both times, or out of view both times. Across fates it can: hidden at 3 paces scores 6, and out
+   of view at 2 scores 4.
 
 ## Other rules
 - A game is one round, on a plain of 19 by 15 spots that nobody can leave. A diagonal step is one

@@ -40,9 +40,13 @@ sidestep for the points, loyal ones try not to, and timid ones take the fewest r
   who'd have blocked it by standing still.
 - The glimpse that a look gives the computer seeker holds only its own pose and the children in
   plain sight.
-- Creeping closer never scores less at a look.
+- With the same fate (hidden in view, or out of view), being closer never earns fewer points for
+  creeping, and within 5 paces it earns more. Across fates it can earn fewer: hidden at 3 paces
+  scores 6, and out of view at 2 scores 4.
+- Adding a look to the scores raises each total by just that child's points, and the leaders are
+  exactly those whom nobody outscores.
 
 ## What's only tested
 That the computer seeker acts on nothing but those glimpses, how well the computer children play,
-the totals and the winner, the commands, and everything that's printed. Whole rounds are also
+what each thing is worth, who wins, the commands, and everything that's printed. Whole rounds are also
 checked against a referee that measures with a ruler and a protractor.

@@ -26,7 +26,8 @@ pub fn points_from(verdict: Verdict, child: Child) -> Int {
   }
 }
 
-pub proof fn closer_never_scores_less(far: Verdict, paces: Size) {
+// Across fates it can score less, since being hidden in view counts double.
+pub proof fn closer_never_scores_less_for_the_same_fate(far: Verdict, paces: Size) {
   require paces < far.paces
 
   spec near = Verdict { ..far, paces }
@@ -43,12 +44,26 @@ pub fn Scores.new() -> Scores { Scores {} }
 pub fn Scores.total(self, child: Child) -> Int { @totals.get(child) else 0 }
 
 pub fn Scores.add(edit self, verdicts: [Verdict]) {
-  for child in Child.all {
+  claim every child: Child {
+    @total(child) == (old self).total(child) + verdicts.sum(verdict => points_from(verdict, child))
+  }
+
+  for at, child in Child.all {
+    invariant every other: Child {
+      @total(other)
+        == (old self).total(other)
+          + if Int(other) < at { verdicts.sum(verdict => points_from(verdict, other)) } else { 0 }
+    }
+
     @totals.get_or_insert(child, 0) += verdicts.sum(verdict => points_from(verdict, child))
   }
 }
 
 // More than one, if they're tied.
 pub fn Scores.leaders(self) -> List<Child> {
+  claim every child: Child {
+    result.has(child) == every other in Child.all { @total(other) <= @total(child) }
+  }
+
   Child.all.filter(child => Child.all.all(other => @total(other) <= @total(child)))
 }

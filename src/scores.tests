@@ -5,6 +5,11 @@ test "creeping scores from five paces in, and double behind cover" {
   expect points_from(Verdict { child: :ada, paces, fate: :caught([]) }, :ada) == 0
 }
 
+test "being hidden in view can beat being closer but out of view" {
+  expect points_from(Verdict { child: :ada, paces: 3, fate: :hidden([:gus]) }, :ada) == 6
+  expect points_from(Verdict { child: :ada, paces: 2, fate: :out_of_view }, :ada) == 4
+}
+
 test "cover and traitors are paid, and the points add up from look to look" {
   var scores = Scores.new()
   scores.add([Verdict { child: :ada, paces: 4, fate: :hidden([:dev, :gus]) }])

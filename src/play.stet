@@ -11,6 +11,7 @@ import ./reports {
 }
 import ./round { Round, can_swivel, last_turn, looks }
 import ./rules { map_key, rules }
+import ./seeking { Seeker }
 import ./sight { Pose }
 
 // The player has typed quit, or their input has ended.
@@ -50,6 +51,40 @@ fn seek(seed: Int, edit input: io.Reader) {
 }
 
 fn hide_or_watch(seed: Int, player: Child?, edit input: io.Reader) {
+  // This holds both the computer seeker and the whole round, so it's where the seeker could cheat.
+  // It walks and looks just as it planned.
+  claim before Round.walk(_, to) { last Seeker.plan returned planned and to == planned.spot }
+  claim before Round.look(_, facing) {
+    last Seeker.plan returned planned and facing == planned.facing
+  }
+
+  // It's only given a glimpse of the round as a look left it, and never a peek between looks.
+  claim before Seeker.notice(_, glimpse) {
+    last Round.glimpse returned latest and glimpse == latest
+  }
+
+  claim before Round.glimpse(glimpsed) {
+    any Round.look(looked) returned _ { looked == glimpsed }
+  }
+
+  // It starts from the seed, and nothing changes it but its own planning and those glimpses.
+  claim computer_seeker.calls.size <= 1
+  claim before computer_seeker(given) { given == seed }
+  claim before Seeker.plan(planner) {
+    (any computer_seeker returned fresh { identical(planner, fresh) })
+      or any Seeker.notice(noticed) returned _ { identical(planner, noticed) }
+  }
+
+  claim before Seeker.notice(noticer, _) {
+    any Seeker.plan(planner) returned _ { identical(noticer, planner) }
+  }
+
+  // It plans once and notices once for each look, so a plan that would miss can't be drawn again.
+  claim before Seeker.plan(_) {
+    Seeker.plan.calls.size == Round.look.calls.size
+      and Seeker.notice.calls.size == Round.look.calls.size
+  }
+
   var contest = Contest.new(seed), seeker = computer_seeker(seed), is_skipping = false
   while contest.round.stage is not :over {
     plan = seeker.plan()

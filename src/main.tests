@@ -1,5 +1,6 @@
 // These tests run the real main on a simulated machine.
 import server/scenarios { run_command }
+import ./narrator { Story }
 
 fn with_game(scene: fn()) { scenarios.run(main, autostart: false, scene) }
 
@@ -85,5 +86,34 @@ test "once everyone is caught, the map doesn't have Ada as her own cover" with s
       | . . . . . f . g b d . a c . . . . . . |
       | . . . . # # . # # # . . # # . . . . . |
       """)
+  })
+}
+
+// Types the story's input into the game, which has to print just the story's lines. Returns them.
+fn retold(seed: Int, story: Story) -> Text {
+  game = transcript(story.typed, seed)
+  (_, some(round)) = game.cut_text("or watch.\n") else panic("the game asks for no role")
+  expect round == story.lines.join("\n") + "\n"
+  round
+}
+
+type Turn = Int where 1 <= it <= 20
+
+test "a watcher reads what really happened, and the seeker moves as if the unseen weren't there" (
+  seed: Int,
+  skip_at: Turn,
+) with scenarios {
+  with_game(() => { _ = retold(seed, narrator.watch(seed, skip_at)) })
+}
+
+test "each kind of ending is told truly" with scenarios {
+  (seed, ending) = each(
+    (4, "Dev wins!"),
+    (126, "Dev, Finn and Gus share the win!"),
+    (8, "by turn 6. The seeker wins!"),
+    (14, "by turn 20. The seeker wins!"),
+  )
+  with_game(() => {
+    expect retold(seed, narrator.watch(seed, skip_at: 20)).ends_with("{ending}\n")
   })
 }

@@ -1,0 +1,201 @@
+// Works out every line that a player should read, from the referee and the rules in README.md.
+// The game's own code only chooses the computer's moves, and keeps track of where everyone stands.
+import ./children { Child, Hider }
+import ./contest { Contest, computer_seeker }
+import ./plain { Heading, Spot }
+import ./referee
+import ./round { Glimpse, Round }
+import ./sight { Pose }
+import ./verdicts { Fate }
+
+// What's typed in a round, and the lines that should be printed once the role is chosen.
+pub type Story {
+  pub readonly typed: Text,
+  pub readonly lines: List<Text> = [],
+  contest: Contest,
+  player: Child? = none,
+  totals: [Int; 7] = [0; 7],
+  turn: Int = 0,
+}
+
+// The watcher presses Enter until the turn `skip_at`, and then types skip.
+pub fn watch(seed: Int, skip_at: Int) -> Story {
+  var story = Story { typed: "watch\n", contest: Contest.new(seed) }
+  story.hunt(seed, skip_at)
+  story
+}
+
+fn Story.hunt(edit self, seed: Int, skip_at: Int) {
+  var seeker = computer_seeker(seed), has_skipped = false
+  while not @is_over() {
+    plan = seeker.plan()
+    @walk(plan.spot)
+    before_steps = @hiders()
+    @contest.scurry(@player)
+
+    (fates, earned) = @look(plan.facing, before_steps)
+    seeker.notice(glimpse_without_the_unseen(plan, @hiders()))
+
+    is_watching = not has_skipped and @free().all(hider => @player != hider.child)
+    if is_watching or @is_over() { @draw_view(@hiders()) }
+    @report_look(fates, earned)
+    if is_watching and not @is_over() {
+      has_skipped = @turn >= skip_at
+      @answer(
+        "Press Enter to watch the next turn, or type skip to hear the rest.",
+        if has_skipped { "skip" } else { "" },
+      )
+    }
+  }
+
+  @report_ending()
+}
+
+// The narrator's seeker lives on a plain where the unseen children don't exist, so it can't cheat.
+// If the game's seeker made any use of them, the two would part ways.
+fn glimpse_without_the_unseen(seeker: Pose, hiders: [Hider]) -> Glimpse {
+  seen = hiders.filter(hider => referee.fate(seeker, [], hiders, hider) is :caught(_))
+  Round.new(seeker, seen).glimpse()
+}
+
+fn Story.pose(self) -> Pose { @contest.round.seeker }
+fn Story.hiders(self) -> List<Hider> { @contest.round.hiders }
+fn Story.free(self) -> List<Hider> { @hiders().filter(hider => not hider.is_caught) }
+fn Story.is_over(self) -> Bool { @turn == 20 or @free().is_empty() }
+
+fn Story.say(edit self, line: Str) { @lines.push(line) }
+
+fn Story.answer(edit self, question: Str, reply: Str) {
+  @say(question)
+  @typed.add("{reply}\n")
+}
+
+fn Story.begin_turn(edit self, news: Str) {
+  @turn += 1
+  @say("")
+  @say("Turn {@turn} of 20. {news}")
+}
+
+fn Story.walk(edit self, to: Spot) {
+  way = ways.first_where(way => way.from(@pose().spot) == to) else panic("a walk is one pace")
+  @begin_turn(
+    if way.word == "stay" { "The seeker stands still." } else { "The seeker walks {way.name}." }
+  )
+  @contest.walk(to)
+}
+
+// Returns the fates of those who were free, and the points that each child earns.
+fn Story.look(edit self, facing: Heading, before_steps: [Hider]) -> (Map<Child, Fate>, [Int; 7]) {
+  pose = Pose { ..@pose(), facing }
+  var fates = Map<Child, Fate>(), earned = [0; 7]
+  for hider in @free() {
+    fate = referee.fate(pose, before_steps, @hiders(), hider)
+    match fate {
+      :out_of_view => earned[Int(hider.child)] += creeping(pose.spot, hider.spot)
+      :hidden(covers) => {
+        earned[Int(hider.child)] += 2 * creeping(pose.spot, hider.spot)
+        for cover in covers { earned[Int(cover)] += 1 }
+      }
+      :caught(traitors) => for traitor in traitors { earned[Int(traitor)] += 10 }
+    }
+
+    fates[hider.child] = fate
+  }
+
+  for at, points in earned { @totals[at] += points }
+  _ = @contest.look(facing)
+  (fates, earned)
+}
+
+// A point for each of the five squares around the seeker that the spot is in.
+fn creeping(eye: Spot, spot: Spot) -> Int {
+  [1, 2, 3, 4, 5].count(paces => {
+    (spot.east - eye.east).abs() <= paces and (spot.north - eye.north).abs() <= paces
+  })
+}
+
+fn Story.report_look(edit self, fates: Map<Child, Fate>, earned: [Int; 7]) {
+  @say("The seeker looks {@pose().facing}.")
+  for at, child in Child.all {
+    gain = if earned[at] > 0 { "(+{earned[at]})" } else { "" }
+    fate = fates.get(child).map(fate => in_words(fate)) else "(standing still)"
+    @say("{@score(child)} {gain.pad_end(6)} {fate}")
+  }
+}
+
+fn Story.score(self, child: Child) -> Text {
+  label = if @player == child { "you" } else { @contest.tempers[Int(child)].name }
+  "  {child.title} ({label})".pad_end(14) + "{@totals[Int(child)]}".pad_start(4)
+}
+
+fn Story.report_ending(edit self) {
+  @say("")
+  @say("Final scores")
+  best = @totals.max() else panic("there are seven totals")
+  for total in reverse 0..best + 1 {
+    for hider in @hiders().filter(hider => @totals[Int(hider.child)] == total) {
+      @say(@score(hider.child) + if hider.is_caught { "  caught" } else { "  free" })
+    }
+  }
+
+  if @free().is_empty() {
+    return @say("Everyone is caught by turn {@turn}. The seeker wins!")
+  }
+
+  winners = Child.all.filter(child => @totals[Int(child)] == best)
+  verb = if winners.size > 1 { "share the win" } else { "wins" }
+  @say("It's suppertime, with {7 - @free().size} of 7 caught. {listed(winners)} {verb}!")
+}
+
+fn in_words(fate: Fate) -> Text {
+  match fate {
+    :out_of_view => "out of view"
+    :hidden(covers) => "hidden by {listed(covers)}"
+    :caught([]) => "CAUGHT"
+    :caught(traitors) => "CAUGHT, betrayed by {listed(traitors)}"
+  }
+}
+
+fn listed(children: [Child]) -> Text {
+  match children {
+    [only] => only.title
+    [one, other] => "{one.title} and {other.title}"
+    else => "{children[0].title}, {listed(children[1..])}"
+  }
+}
+
+// The seeker's view as it is, with the cover for the smallest child who's free.
+fn Story.draw_view(edit self, shown: [Hider]) {
+  @draw([@pose()], shown, @free().first()?.child else Child.ada, [])
+}
+
+fn Story.draw(edit self, looks: [Pose], shown: [Hider], measure: Child, take notes: List<Text>) {
+  notes.push("@ seeker, A free, a caught")
+  notes.push(if looks.size > 1 { ". in one look, : in more" } else { ". in view" })
+  notes.push("# caught cover for {measure.title}")
+  if not shown.all(hider => hider.is_caught) { notes.push("+ cover that can still move") }
+
+  for at, row in referee.map(@pose().spot, looks, shown, measure, @player) {
+    @say("{row}  {notes.get(at) else ""}".trim_end())
+  }
+}
+
+data Way { word: Text, name: Text, east: Int, north: Int }
+
+// Clockwise, as the headings are, and then staying put.
+const ways: List<Way> = [
+  Way { word: "n", name: "north", east: 0, north: 1 },
+  Way { word: "ne", name: "northeast", east: 1, north: 1 },
+  Way { word: "e", name: "east", east: 1, north: 0 },
+  Way { word: "se", name: "southeast", east: 1, north: -1 },
+  Way { word: "s", name: "south", east: 0, north: -1 },
+  Way { word: "sw", name: "southwest", east: -1, north: -1 },
+  Way { word: "w", name: "west", east: -1, north: 0 },
+  Way { word: "nw", name: "northwest", east: -1, north: 1 },
+  Way { word: "stay", name: "stay", east: 0, north: 0 },
+]
+
+fn Way.from(self, spot: Spot) -> Spot? {
+  (east, north) = (spot.east + @east, spot.north + @north)
+  if east.abs() <= 9 and north.abs() <= 7 { Spot { east, north } } else { none }
+}

@@ -1,6 +1,7 @@
 // These tests run the real main on a simulated machine.
 import server/scenarios { run_command }
-import ./narrator { Story }
+import ./children { Child }
+import ./narrator { Story, Tactics }
 
 fn with_game(scene: fn()) { scenarios.run(main, autostart: false, scene) }
 
@@ -115,5 +116,43 @@ test "each kind of ending is told truly" with scenarios {
   )
   with_game(() => {
     expect retold(seed, narrator.watch(seed, skip_at: 20)).ends_with("{ending}\n")
+  })
+}
+
+test "a hider reads what really happened, however they step" (
+  seed: Int,
+  player: Child,
+  tactics: Tactics,
+  skip_at: Turn,
+) with scenarios {
+  with_game(() => {
+    _ = retold(seed, narrator.hide(seed, player, tactics, skip_at))
+  })
+}
+
+test "each hider is told truly of ducks, cover, betrayals and refusals" with scenarios {
+  with_game(() => {
+    var told = retold(4, narrator.hide(4, :ben, [:runs(:south)], skip_at: 1))
+    for seed in [4, 5] {
+      for player in Child.all {
+        told += retold(seed, narrator.hide(seed, player, [:plays(:sly)], skip_at: 1))
+      }
+    }
+
+    // These rounds have to keep reaching the rarer lines.
+    for words in [
+      "You duck",
+      "behind ",
+      "exposes ",
+      "seen for sure",
+      "risk 1/3",
+      "risk 2/3",
+      "betrayed by",
+      "off the plain",
+      "The seeker is standing there",
+      "Gus is standing there",
+    ] {
+      expect told.contains(words)
+    }
   })
 }

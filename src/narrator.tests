@@ -1,7 +1,9 @@
 // Works out every line that a player should read, from the referee and the rules in README.md.
 // The game's own code only chooses the computer's moves, and keeps track of where everyone stands.
+import random
 import ./children { Child, Hider }
 import ./contest { Contest, computer_seeker }
+import ./hiding { Temper, choose_step }
 import ./plain { Heading, Spot }
 import ./referee
 import ./round { Glimpse, Round }
@@ -21,17 +23,33 @@ pub type Story {
 // The watcher presses Enter until the turn `skip_at`, and then types skip.
 pub fn watch(seed: Int, skip_at: Int) -> Story {
   var story = Story { typed: "watch\n", contest: Contest.new(seed) }
-  story.hunt(seed, skip_at)
+  story.hunt(seed, skip_at, [])
   story
 }
 
-fn Story.hunt(edit self, seed: Int, skip_at: Int) {
+// A player steps as a computer child with that temper would, or just runs if the way is open.
+pub type Tactic = plays(Temper) | runs(Heading)
+pub type Tactics = List<Tactic> where it.size > 0
+
+// The player goes round and round the tactics, one for each turn.
+pub fn hide(seed: Int, player: Child, tactics: Tactics, skip_at: Int) -> Story {
+  var story = Story { typed: "{player.title}\n", contest: Contest.new(seed), player }
+  story.hunt(seed, skip_at, tactics)
+  story
+}
+
+fn Story.hunt(edit self, seed: Int, skip_at: Int, tactics: [Tactic]) {
   var seeker = computer_seeker(seed), has_skipped = false
   while not @is_over() {
     plan = seeker.plan()
     @walk(plan.spot)
     before_steps = @hiders()
     @contest.scurry(@player)
+    if @free().first_where(hider => @player == hider.child) is some(player) {
+      @draw_choices(player, before_steps)
+      @step(player, tactics[@turn % tactics.size])
+      @contest.scurry(@player)
+    }
 
     (fates, earned) = @look(plan.facing, before_steps)
     seeker.notice(glimpse_without_the_unseen(plan, @hiders()))
@@ -77,11 +95,101 @@ fn Story.begin_turn(edit self, news: Str) {
 }
 
 fn Story.walk(edit self, to: Spot) {
-  way = ways.first_where(way => way.from(@pose().spot) == to) else panic("a walk is one pace")
+  way = way_between(@pose().spot, to)
   @begin_turn(
     if way.word == "stay" { "The seeker stands still." } else { "The seeker walks {way.name}." }
   )
+  before = @hiders()
   @contest.walk(to)
+  if @player is some(child) and @hiders()[Int(child)] != before[Int(child)] {
+    @say("You duck around the seeker, to the spot that they left.")
+  }
+}
+
+// From left to right.
+fn Story.next_looks(self) -> List<Pose> {
+  [7, 0, 1].map(eighths => Pose {
+    ..@pose(),
+    facing: Heading.all[(Int(@pose().facing) + eighths) % 8],
+  })
+}
+
+fn Story.draw_choices(edit self, player: Hider, before_steps: [Hider]) {
+  looks = @next_looks()
+  @say("The next look will be {looks[0].facing}, {looks[1].facing} or {looks[2].facing}.")
+  var notes: List<Text> = ["If nobody else moves:"]
+  for way in ways {
+    advice = if way.from(player.spot) is some(to) and @step_refusal(player, way) is none {
+      @advice(Hider { ..player, spot: to }, before_steps)
+    } else {
+      "-"
+    }
+
+    notes.push(way.word.pad_end(5) + advice)
+  }
+
+  @draw(looks, @hiders(), player.child, notes + [""])
+}
+
+// What the referee would find at each of the next looks, if the player stood there.
+fn Story.advice(self, player: Hider, before_steps: [Hider]) -> Text {
+  lineup = @hiders().map(hider => if hider.child == player.child { player } else { hider })
+  fates = @next_looks().map(look => referee.fate(look, before_steps, lineup, player))
+  points = creeping(@pose().spot, player.spot)
+  safety = if fates.first_where(fate => fate is :hidden(_)) is some(:hidden(covers)) {
+    "+{2 * points}".pad_end(4) + "behind {initials(covers)}"
+  } else {
+    match fates.count(fate => fate is :caught(_)) {
+      0 => "+{points}  out of view"
+      3 => "    seen for sure"
+      risk => "+{points}  risk {risk}/3"
+    }
+  }
+
+  var victims = List<Child>()
+  for other in lineup.filter(hider => not hider.is_caught) {
+    for look in @next_looks() {
+      :caught(traitors) = referee.fate(look, before_steps, lineup, other) else continue
+      if traitors.has(player.child) { _ = victims.push_unique(other.child) }
+    }
+  }
+
+  if victims.is_empty() { safety } else { "{safety}, exposes {initials(victims)}" }
+}
+
+fn initials(children: [Child]) -> Text { children.map(child => child.title[..1]).join(" ") }
+
+fn Story.step_refusal(self, player: Hider, way: Way) -> Text? {
+  to = way.from(player.spot) else return "That's off the plain."
+  if to == @pose().spot { return "The seeker is standing there." }
+  other = try @hiders().first_where(hider => hider != player and hider.spot == to)
+  "{other.child.title} is standing there."
+}
+
+// The player first tries every step that should be refused.
+fn Story.step(edit self, player: Hider, tactic: Tactic) {
+  question = "Your step, {player.child.title}? (n, ne, e, se, s, sw, w, nw or stay)"
+  for way in ways {
+    refusal = @step_refusal(player, way) else continue
+    @answer(question, way.word)
+    @say(refusal)
+  }
+
+  var rng = random.new(@turn)
+  to = match tactic {
+    :plays(temper) => choose_step(@contest.round, Int(player.child), temper, edit rng)
+    :runs(heading) => {
+      way = ways[Int(heading)]
+      if way.from(player.spot) is some(spot) and @step_refusal(player, way) is none {
+        spot
+      } else {
+        player.spot
+      }
+    }
+  }
+
+  @answer(question, way_between(player.spot, to).word)
+  @contest.step(to)
 }
 
 // Returns the fates of those who were free, and the points that each child earns.
@@ -198,4 +306,8 @@ const ways: List<Way> = [
 fn Way.from(self, spot: Spot) -> Spot? {
   (east, north) = (spot.east + @east, spot.north + @north)
   if east.abs() <= 9 and north.abs() <= 7 { Spot { east, north } } else { none }
+}
+
+fn way_between(from: Spot, to: Spot) -> Way {
+  ways.first_where(way => way.from(from) == to) else panic("a move is one pace at most")
 }

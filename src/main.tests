@@ -1,7 +1,7 @@
 // These tests run the real main on a simulated machine.
 import server/scenarios { run_command }
 import ./children { Child }
-import ./narrator { Story, Tactics }
+import ./narrator { Search, Searches, Story, Tactics }
 
 fn with_game(scene: fn()) { scenarios.run(main, autostart: false, scene) }
 
@@ -154,5 +154,21 @@ test "each hider is told truly of ducks, cover, betrayals and refusals" with sce
     ] {
       expect told.contains(words)
     }
+  })
+}
+
+test "a seeker reads what really happened, and nothing more" (seed: Int, searches: Searches)
+    with scenarios {
+  with_game(() => { _ = retold(seed, narrator.seek(seed, searches)) })
+}
+
+test "a seeker is stopped by the edge and by a caught child" with scenarios {
+  with_game(() => {
+    var told = ""
+    for seed in 1..=6 {
+      told += retold(seed, narrator.seek(seed, [Search { heading: :south, swivel: :left }]))
+    }
+
+    expect told.contains("That's off the plain.") and told.contains("is standing there.")
   })
 }

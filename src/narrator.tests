@@ -76,6 +76,54 @@ fn glimpse_without_the_unseen(seeker: Pose, hiders: [Hider]) -> Glimpse {
   Round.new(seeker, seen).glimpse()
 }
 
+pub type Swivel = left | ahead | right
+
+// With no heading, the seeker stands still.
+pub data Search { heading: Heading?, swivel: Swivel }
+pub type Searches = List<Search> where it.size > 0
+
+// The seeker goes round and round the searches, and stands still when a walk is refused.
+pub fn seek(seed: Int, searches: Searches) -> Story {
+  var story = Story { typed: "seeker\n", contest: Contest.new(seed) }
+  while not story.is_over() { story.search(searches[story.turn % searches.size]) }
+  story.say("")
+  story.say("Here's where everyone ended up.")
+  story.draw_view(story.hiders())
+  story.report_ending()
+  story
+}
+
+fn Story.search(edit self, search: Search) {
+  Pose { spot, facing } = @pose()
+  @begin_turn("You're facing {facing}.")
+  statues = @hiders().filter(hider => hider.is_caught)
+  @draw_view(statues)
+
+  question = "Your step and look? (such as sw left, stay right, or e to keep facing {ways[Int(facing)].word})"
+  for at, heading in Heading.all {
+    if @next_looks().any(look => look.facing == heading) { continue }
+    @answer(question, "stay {ways[at].word}")
+    @say("You can't turn that far.")
+  }
+
+  way = ways[search.heading.map(heading => Int(heading)) else 8]
+  @answer(question, "{way.word} {search.swivel}")
+  statue = statues.first_where(hider => way.from(spot) == hider.spot)
+  if way.from(spot) is some(to) and statue is none {
+    @contest.walk(to)
+  } else {
+    @say(statue.map(hider => "{hider.child.title} is standing there.") else "That's off the plain.")
+    @answer(question, "stay {search.swivel}")
+    @contest.walk(spot)
+  }
+
+  before_steps = @hiders()
+  @contest.scurry(none)
+  (fates, _) = @look(@next_looks()[Int(search.swivel)].facing, before_steps)
+  @say("You look {@pose().facing}.")
+  for child, fate in fates { @say("  {child.title}".pad_end(8) + in_words(fate)) }
+}
+
 fn Story.pose(self) -> Pose { @contest.round.seeker }
 fn Story.hiders(self) -> List<Hider> { @contest.round.hiders }
 fn Story.free(self) -> List<Hider> { @hiders().filter(hider => not hider.is_caught) }

@@ -17,6 +17,10 @@
 7. Being closer never earns me fewer points for creeping, if my fate is the same: hidden in view
    both times, or out of view both times. Across fates it can: hidden at 3 paces scores 6, and out
    of view at 2 scores 4.
+8. A move is one pace at most, and moves nobody else, but for a duck. A move that's allowed is
+   accepted, and one that's refused changes nothing.
+9. What I read is true: the maps, the advice, the next looks and the scores. A map marks cover for
+   a child only behind a larger one.
 
 ## Other rules
 - A game is one round, on a plain of 19 by 15 spots that nobody can leave. A diagonal step is one
@@ -31,6 +35,9 @@
 - A betrayal counts whether or not it was meant, and even if the traitor is caught by the same
   look. Several traitors each get the full points.
 - A caught hider can win on points, and a tie is shared.
+- The map for a hider's step shows their own cover. Any other map shows the cover for the smallest
+  free child, or for Ada once everyone is caught.
+- The final scores run from the highest down, with the smaller child first in a tie.
 - A human seeker is shown no scores and no free hider's place until the round ends.
 - A move that's refused or not understood costs no turn. The end of the input quits, with exit
   code 0.

@@ -36,17 +36,40 @@ sidestep for the points, loyal ones try not to, and timid ones take the fewest r
   when it touches them, and the very edge of the view is outside it.
 - A smaller child never hides a larger one, and two children never hide each other.
 - A caught child stays caught and never moves, and no two children share a spot.
+- A walk or a step is accepted exactly when it's one pace at most, to a spot where nobody else
+  stands, though the seeker may walk onto a free hider, who ducks. Nobody else moves, and no free
+  hider's step is skipped.
+- A look is accepted exactly when it turns 45° at most. A move that's refused changes nothing.
+- The round ends after the 20th look or when everyone is caught, and no sooner.
+- Empty ground in view is marked as cover for a child exactly where a larger child on that map
+  blocks the line, and as caught cover exactly where a caught one does.
 - A look's verdicts name as cover exactly those who block the line, and as traitors exactly those
   who'd have blocked it by standing still.
 - The glimpse that a look gives the computer seeker holds only its own pose and the children in
-  plain sight.
+  plain sight. In the loop that the game runs, it gets one glimpse between each plan and the next,
+  taken as a look left the round. Nothing else changes it but its own planning, and it walks and
+  looks just as it planned.
 - With the same fate (hidden in view, or out of view), being closer never earns fewer points for
   creeping, and within 5 paces it earns more. Across fates it can earn fewer: hidden at 3 paces
   scores 6, and out of view at 2 scores 4.
 - Adding a look to the scores raises each total by just that child's points, and the leaders are
   exactly those whom nobody outscores.
 
+## Where the proofs stop
+They're about the rules and the computer seeker's loop, and not about the words on the screen. Most
+cover only calls that return, so they don't rule out a crash. The loop's proof doesn't say that a
+glimpse is the latest one, and wouldn't notice a new argument that told the seeker more.
+
+Some things are checked as the game runs, and a slip there would stop it: that a turn goes walk,
+steps, look; that the children start apart and in order of size; and that the computer seeker only
+asks for moves that are allowed.
+
 ## What's only tested
-That the computer seeker acts on nothing but those glimpses, how well the computer children play,
-what each thing is worth, who wins, the commands, and everything that's printed. Whole rounds are also
-checked against a referee that measures with a ruler and a protractor.
+- Everything that a player reads in a round. Whole rounds in each role are typed into the real
+  program, and compared line for line with a narrator, who works from a referee with a ruler and a
+  protractor. That covers whose cover a map shows, the advice, ducks, refusals, what each thing
+  scores, the final order and the winner.
+- That the computer seeker moves just as one does whose plain holds only the children in sight.
+- How well the computer children play, where they start, and the commands.
+
+The wording of the help isn't checked against the rules.

@@ -90,6 +90,14 @@ test "once everyone is caught, the map doesn't have Ada as her own cover" with s
   })
 }
 
+test "a step behind cover isn't advised as double, when the seeker may look away" with scenarios {
+  with_game(() => {
+    (_, some(turn)) = transcript("ada\nw\nw\n", seed: 1).cut_text("Turn 2") else panic("no turn 2")
+    expect turn.contains("  Ada (you)      7 (+4)   out of view\n")
+    expect turn.contains("  w    +4  behind C\n")
+  })
+}
+
 // Types the story's input into the game, which has to print just the story's lines. Returns them.
 fn retold(seed: Int, story: Story) -> Text {
   game = transcript(story.typed, seed)

@@ -1,4 +1,9 @@
-import ./scenes { free, scene, statue }
+import ./children { Hider }
+import ./commands { parse_stride }
+import ./plain { middle }
+import ./scenes { free, scene, spot, statue }
+import ./scores { points_from }
+import ./sight { Pose }
 
 test "the advice covers each step" {
   var round = scene([free(:ada, 2, 7), free(:dev, 2, 6), statue(:gus, 0, 4)])
@@ -22,4 +27,59 @@ test "straight ahead there's no escape, and straight behind no danger" {
   var round = scene([free(:ada, 0, north)])
   round.walk(round.seeker.spot)
   expect describe_steps(round, 0).last() == expected
+}
+
+// The seeker has just stopped in the middle. A child whose spot is taken is left out.
+fn crowd(facing: Heading, everyone: [Hider]) -> Round {
+  var hiders = List<Hider>()
+  for hider in everyone {
+    if hider.spot == middle or hiders.any(other => other.spot == hider.spot) { continue }
+    hiders.push(hider)
+  }
+
+  var round = Round.new(Pose { spot: middle, facing }, hiders)
+  round.walk(middle)
+  round
+}
+
+// Takes the step while nobody else moves, and returns what it scores at each look that misses it.
+fn scored_by_step(take round: Round, child: Child, to: Spot) -> List<Int> {
+  round.step(to)
+  while round.stage is :step(at) { round.step(round.hiders[at].spot) }
+
+  var scored = List<Int>()
+  for look in looks(round.seeker) {
+    var after = copy round
+    for verdict in after.look(look.facing) {
+      if verdict.child == child and verdict.fate is not :caught(_) {
+        scored.push(points_from(verdict, child))
+      }
+    }
+  }
+
+  scored
+}
+
+type Near = Int where -4 <= it <= 4
+
+test "the points that are shown for a step are the least that it scores, if the hider stays free" (
+  facing: Heading,
+  places: [(Near, Near, Bool); 7],
+) {
+  var round = crowd(facing, Child.all.map(child => {
+    (east, north, is_caught) = places[Int(child)]
+    Hider { child, spot: spot(east, north), is_caught }
+  }))
+
+  while round.stage is :step(at) {
+    hider = round.hiders[at]
+    for line in describe_steps(round, at) {
+      [word, points, ..] = line.words().list() else panic("a line has a step and its advice")
+      if points == "-" { continue }
+      to = parse_stride([word])?.from(hider.spot) else panic("advice is for a step on the plain")
+      expect points.to_int() == scored_by_step(round, hider.child, to).min()
+    }
+
+    round.step(hider.spot)
+  }
 }

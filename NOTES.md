@@ -37,6 +37,8 @@
 - A caught hider can win on points, and a tie is shared.
 - The map for a hider's step shows their own cover. Any other map shows the cover for the smallest
   free child, or for Ada once everyone is caught.
+- The advice shows the least that a step scores for creeping if the hider stays free, so it's only
+  doubled when all three looks have the spot in view. It leaves out points for hiding or betraying.
 - The final scores run from the highest down, with the smaller child first in a tie.
 - A human seeker is shown no scores and no free hider's place until the round ends.
 - A move that's refused or not understood costs no turn. The end of the input quits, with exit

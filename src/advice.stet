@@ -23,12 +23,14 @@ fn describe_safety(round: Round, at: Size, to: Spot) -> Text {
   in_the_way = covers(round.seeker.spot, others, child.at(to))
   watching = looks(round.seeker).count(look => look.has_in_view(to))
   paces = Size(round.seeker.spot.paces_to(to))
-  points =
-    "+{creeping_points(paces, is_hidden: watching > 0 and not in_the_way.is_empty())}".pad_end(3)
+  is_always_in_view = watching == looks(round.seeker).size
+
+  // These are the least that the step scores, so they're only doubled if no look can miss the spot.
+  points = "+{creeping_points(paces, is_hidden: is_always_in_view)}".pad_end(3)
 
   if watching == 0 { return "{points} out of view" }
   if not in_the_way.is_empty() { return "{points} behind {initials(in_the_way)}" }
-  if watching == looks(round.seeker).size { return "    seen for sure" }
+  if is_always_in_view { return "    seen for sure" }
   "{points} risk {watching}/{looks(round.seeker).size}"
 }
 

@@ -185,7 +185,8 @@ fn Story.advice(self, player: Hider, before_steps: [Hider]) -> Text {
   fates = @next_looks().map(look => referee.fate(look, before_steps, lineup, player))
   points = creeping(@pose().spot, player.spot)
   safety = if fates.first_where(fate => fate is :hidden(_)) is some(:hidden(covers)) {
-    "+{2 * points}".pad_end(4) + "behind {initials(covers)}"
+    least = if fates.has(:out_of_view) { points } else { 2 * points }
+    "+{least}".pad_end(4) + "behind {initials(covers)}"
   } else {
     match fates.count(fate => fate is :caught(_)) {
       0 => "+{points}  out of view"

@@ -24,7 +24,7 @@ pub fn rules() -> Text {
 
     A step is n, ne, e, se, s, sw, w, nw or stay. The seeker may add a look to it:
     left, right, or the way to face. A hider's risk is how many of the three looks
-    would catch them.
+    would catch them. A step marked +4 scores at least 4, if they stay free.
     Type help or quit at any time.
     """
 }

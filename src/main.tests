@@ -98,6 +98,12 @@ test "a step behind cover isn't advised as double, when the seeker may look away
   })
 }
 
+test "the map fits in 80 columns when a step would expose five children" with scenarios {
+  with_game(() => {
+    for line in transcript("gus\nne\nse\n", seed: 465).lines() { expect line.size <= 80 }
+  })
+}
+
 // Types the story's input into the game, which has to print just the story's lines. Returns them.
 fn retold(seed: Int, story: Story) -> Text {
   game = transcript(story.typed, seed)

@@ -1,9 +1,11 @@
+import random
 import ./children { Hider }
 import ./commands { parse_stride }
+import ./drawing { overview }
 import ./plain { middle }
 import ./scenes { free, scene, spot, statue }
 import ./scores { points_from }
-import ./sight { Pose }
+import ./sight { Pose, hides }
 
 test "the advice covers each step" {
   var round = scene([free(:ada, 2, 7), free(:dev, 2, 6), statue(:gus, 0, 4)])
@@ -81,5 +83,30 @@ test "the points that are shown for a step are the least that it scores, if the 
     }
 
     round.step(hider.spot)
+  }
+}
+
+// The advice is longest for a child who's next to the seeker, with all the smaller ones behind
+// them.
+test "the advice fits beside the map in 80 columns, however many it names" (
+  facing: Heading,
+  side: Heading,
+  seed: Int,
+) {
+  var rng = random.new(seed)
+  for player in Child.all {
+    front = player.at(spot(side.eastward, side.northward))
+    behind = plain.spots.filter(place => hides(middle, front, Child.ada.at(place)))
+    var round = crowd(facing, Child.all.map(child => {
+      places = if child.girth < player.girth { behind } else { middle.within(2) }
+      place = rng.choice(places) else panic("even Ada has a shadow")
+      Hider { child, spot: if child == player { front.spot } else { place } }
+    }))
+
+    while round.stage is :step(at) {
+      shown = overview(round.seeker, round.hiders).beside(describe_steps(round, at))
+      for line in shown.lines() { expect line.size <= 80 }
+      round.step(round.hiders[at].spot)
+    }
   }
 }

@@ -39,6 +39,7 @@
   free child, or for Ada once everyone is caught.
 - The advice shows the least that a step scores for creeping if the hider stays free, so it's only
   doubled when all three looks have the spot in view. It leaves out points for hiding or betraying.
+- The map and the advice beside it fit in 80 columns. Five or more initials are run together.
 - The final scores run from the highest down, with the smaller child first in a tie.
 - A human seeker is shown no scores and no free hider's place until the round ends.
 - A move that's refused or not understood costs no turn. The end of the input quits, with exit

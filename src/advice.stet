@@ -30,7 +30,7 @@ fn describe_safety(round: Round, at: Size, to: Spot) -> Text {
 
   if watching == 0 { return "{points} out of view" }
   if not in_the_way.is_empty() { return "{points} behind {initials(in_the_way)}" }
-  if is_always_in_view { return "    seen for sure" }
+  if is_always_in_view { return "seen for sure" }
   "{points} risk {watching}/{looks(round.seeker).size}"
 }
 
@@ -48,5 +48,7 @@ fn describe_victims(round: Round, at: Size, to: Spot) -> Text {
   if victims.is_empty() { "" } else { ", exposes {initials(victims.map(victim => victim.child))}" }
 }
 
-// Whole names wouldn't fit beside the map in 80 columns.
-fn initials(children: [Child]) -> Text { children.map(child => child.initial()).join(" ") }
+// Whole names wouldn't fit beside the map in 80 columns, and nor would spaces in a long list.
+fn initials(children: [Child]) -> Text {
+  children.map(child => child.initial()).join(if children.size <= 4 { " " } else { "" })
+}

@@ -25,7 +25,7 @@ test "the advice covers each step" {
 }
 
 test "straight ahead there's no escape, and straight behind no danger" {
-  (north, expected) = each((3, "stay     seen for sure"), (-3, "stay +3  out of view"))
+  (north, expected) = each((3, "stay seen for sure"), (-3, "stay +3  out of view"))
   var round = scene([free(:ada, 0, north)])
   round.walk(round.seeker.spot)
   expect describe_steps(round, 0).last() == expected

@@ -100,7 +100,9 @@ test "a step behind cover isn't advised as double, when the seeker may look away
 
 test "the map fits in 80 columns when a step would expose five children" with scenarios {
   with_game(() => {
-    for line in transcript("gus\nne\nse\n", seed: 465).lines() { expect line.size <= 80 }
+    game = transcript("gus\nne\nse\n", seed: 465)
+    for line in game.lines() { expect line.size <= 80 }
+    expect game.contains("  n    seen for sure, exposes BCDEF\n")
   })
 }
 

@@ -190,7 +190,7 @@ fn Story.advice(self, player: Hider, before_steps: [Hider]) -> Text {
   } else {
     match fates.count(fate => fate is :caught(_)) {
       0 => "+{points}  out of view"
-      3 => "    seen for sure"
+      3 => "seen for sure"
       risk => "+{points}  risk {risk}/3"
     }
   }
@@ -206,7 +206,10 @@ fn Story.advice(self, player: Hider, before_steps: [Hider]) -> Text {
   if victims.is_empty() { safety } else { "{safety}, exposes {initials(victims)}" }
 }
 
-fn initials(children: [Child]) -> Text { children.map(child => child.title[..1]).join(" ") }
+fn initials(children: [Child]) -> Text {
+  spaced = children.map(child => child.title[..1]).join(" ")
+  if children.size < 5 { spaced } else { spaced.replace(" ", "") }
+}
 
 fn Story.step_refusal(self, player: Hider, way: Way) -> Text? {
   to = way.from(player.spot) else return "That's off the plain."

@@ -45,10 +45,10 @@ sidestep for the points, loyal ones try not to, and timid ones take the fewest r
   blocks the line, and as caught cover exactly where a caught one does.
 - A look's verdicts name as cover exactly those who block the line, and as traitors exactly those
   who'd have blocked it by standing still.
-- The glimpse that a look gives the computer seeker holds only its own pose and the children in
-  plain sight. In the loop that the game runs, it gets one glimpse between each plan and the next,
-  taken as a look left the round. Nothing else changes it but its own planning, and it walks and
-  looks just as it planned.
+- The computer seeker starts out thinking every spot as likely as any other. The glimpse that a look
+  gives it holds only its own pose and the children in plain sight. In the loop that the game runs,
+  it gets one glimpse between each plan and the next, of the round as the latest look left it.
+  Nothing else changes it but its own planning, and it walks and looks just as it planned.
 - With the same fate (hidden in view, or out of view), being closer never earns fewer points for
   creeping, and within 5 paces it earns more. Across fates it can earn fewer: hidden at 3 paces
   scores 6, and out of view at 2 scores 4.
@@ -57,8 +57,8 @@ sidestep for the points, loyal ones try not to, and timid ones take the fewest r
 
 ## Where the proofs stop
 They're about the rules and the computer seeker's loop, and not about the words on the screen. Most
-cover only calls that return, so they don't rule out a crash. The loop's proof doesn't say that a
-glimpse is the latest one, and wouldn't notice a new argument that told the seeker more.
+cover only calls that return, so they don't rule out a crash. The loop's proof wouldn't notice a
+new argument that told the seeker more, so that's left to the tests.
 
 Some things are checked as the game runs, and a slip there would stop it: that a turn goes walk,
 steps, look; that the children start apart and in order of size; and that the computer seeker only

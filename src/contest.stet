@@ -36,6 +36,9 @@ pub fn Contest.new(seed: Int) -> Contest {
 }
 
 pub fn computer_seeker(seed: Int) -> Seeker {
+  // The seed also decides where the hiders start, and that mustn't reach the seeker.
+  claim result.knows_nothing()
+
   Seeker.new(first_pose, Child.all, random.stream(seed, seeker_stream))
 }
 

@@ -58,25 +58,28 @@ fn hide_or_watch(seed: Int, player: Child?, edit input: io.Reader) {
     last Seeker.plan returned planned and facing == planned.facing
   }
 
-  // It's only given a glimpse of the round as a look left it, and never a peek between looks.
+  // It's only given a glimpse of the round as the latest look left it, and no peek between looks.
   claim before Seeker.notice(_, glimpse) {
-    last Round.glimpse returned latest and glimpse == latest
+    last Round.look(looked) returned _
+      and last Round.glimpse(glimpsed) returned latest
+      and glimpsed == looked
+      and glimpse == latest
   }
 
-  claim before Round.glimpse(glimpsed) {
-    any Round.look(looked) returned _ { looked == glimpsed }
-  }
+  claim before Round.glimpse(glimpsed) { last Round.look(looked) returned _ and looked == glimpsed }
 
   // It starts from the seed, and nothing changes it but its own planning and those glimpses.
   claim computer_seeker.calls.size <= 1
   claim before computer_seeker(given) { given == seed }
   claim before Seeker.plan(planner) {
-    (any computer_seeker returned fresh { identical(planner, fresh) })
-      or any Seeker.notice(noticed) returned _ { identical(planner, noticed) }
+    (Seeker.notice never called
+        and last computer_seeker returned fresh
+        and identical(planner, fresh))
+      or (last Seeker.notice(noticed) returned _ and identical(planner, noticed))
   }
 
   claim before Seeker.notice(noticer, _) {
-    any Seeker.plan(planner) returned _ { identical(noticer, planner) }
+    last Seeker.plan(planner) returned _ and identical(noticer, planner)
   }
 
   // It plans once and notices once for each look, so a plan that would miss can't be drawn again.

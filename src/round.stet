@@ -74,6 +74,9 @@ pub fn Round.new(seeker: Pose, take hiders: List<Hider>) -> Round {
   require stand_apart(seeker.spot, hiders)
   require every at in 1..hiders.size { hiders[at - 1].child.girth < hiders[at].child.girth }
 
+  claim result.turn == 1 and result.stage is :walk
+  claim result.seeker == seeker and result.hiders == hiders
+
   Round { seeker, hiders }
 }
 

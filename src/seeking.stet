@@ -13,9 +13,18 @@ data Hunch { child: Child, chances: List<F64> }
 pub type Seeker { pose: Pose, statues: List<Hider>, hunches: List<Hunch>, rng: random.Rng }
 
 pub fn Seeker.new(pose: Pose, playing: [Child], take rng: random.Rng) -> Seeker {
+  claim result.knows_nothing()
+
   anywhere = List.filled(plain.spots.size, 1.0 / F64(plain.spots.size))
   hunches = playing.map(child => Hunch { child, chances: anywhere })
   Seeker { pose, statues: [], hunches, rng }
+}
+
+// It knows of no caught child, and takes each free one to be as likely at one spot as at another.
+pub spec fn Seeker.knows_nothing(self) -> Bool {
+  @statues.is_empty() and every hunch in @hunches {
+    every chance in hunch.chances { identical(chance, hunch.chances[0]) }
+  }
 }
 
 // How many children a look from this pose is expected to catch.

@@ -4,6 +4,9 @@
 - The spec says that each turn shows who was hidden by whom, which tells a human seeker something
   that they haven't seen. They're shown it anyway, by name and never by place. The computer seeker
   isn't told.
+- The spec says that hiders score for creeping close. Being hidden in view counts double, so a step
+  closer can score less (rule 7). It's kept, to reward lining up behind cover. Without the doubling,
+  closer would never score less.
 
 ## Rules that must always hold
 1. I'm caught only when the seeker has a clear sight line to me, inside their view, and then I

@@ -27,7 +27,8 @@ says who was hidden by whom, and who was betrayed.
 | 10 | each child who's caught, and whom they'd have hidden by standing still |
 
 The seeker wins by catching everyone. Otherwise the top score wins. Sly and bold children will
-sidestep for the points, loyal ones try not to, and timid ones take the fewest risks.
+sidestep for the points, loyal ones try not to, and timid ones care nothing for those points. All
+four kinds take about the same risks.
 
 ## What's proved
 - A look catches exactly those who are in view with nobody blocking the line to them. Walking and
@@ -69,6 +70,8 @@ asks for moves that are allowed.
   program, and compared line for line with a narrator, who works from a referee with a ruler and a
   protractor. That covers whose cover a map shows, the advice, ducks, refusals, what each thing
   scores, the final order and the winner.
+- That the points shown for a step are the least that it scores for creeping, if the hider stays
+  free and nobody else moves, and that the advice fits beside the map in 80 columns.
 - That the computer seeker moves just as one does whose plain holds only the children in sight.
 - How well the computer children play, where they start, and the commands.
 

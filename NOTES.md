@@ -1,12 +1,7 @@
 # Notes
 
 ## Open questions
-- The spec says that each turn shows who was hidden by whom, which tells a human seeker something
-  that they haven't seen. They're shown it anyway, by name and never by place. The computer seeker
-  isn't told.
-- The spec says that hiders score for creeping close. Being hidden in view counts double, so a step
-  closer can score less (rule 7). It's kept, to reward lining up behind cover. Without the doubling,
-  closer would never score less.
+None.
 
 ## Rules that must always hold
 1. I'm caught only when the seeker has a clear sight line to me, inside their view, and then I
@@ -14,9 +9,11 @@
 2. A graze is judged the same way every time, wherever it happens and whichever way the seeker
    faces: it goes to the hider.
 3. A smaller child never hides a larger one.
-4. Once caught, a child stands still, and is still cover.
-5. The computer seeker doesn't cheat: it knows only what it has seen.
-6. When the game says that someone hid me or betrayed me, they really did.
+4. A caught child stands still, and is cover, until they're freed. They're freed exactly when a
+   free child beside them tried, and that look saw neither of them.
+5. The computer seeker doesn't cheat: it knows only what it has seen. A rescue that it hasn't seen
+   any sign of changes nothing that it does.
+6. When the game says that someone hid me, betrayed me or freed me, they really did.
 7. Being closer never earns me fewer points for creeping, if my fate is the same: hidden in view
    both times, or out of view both times. Across fates it can: hidden at 3 paces scores 6, and out
    of view at 2 scores 4.
@@ -37,13 +34,22 @@
   their step. A caught one blocks the way.
 - A betrayal counts whether or not it was meant, and even if the traitor is caught by the same
   look. Several traitors each get the full points.
+- A try at freeing a child who's both free and far away is refused with "isn't caught".
+- Each try is judged by itself, so one rescuer can fail while another frees the same child. Failed
+  tries are listed by rescuer, and the rescues under a map by caught child, smallest first.
+- The advice shows a rescue as +0 to one who betrayed that child at their latest catch.
+- The computer seeker hunts a child whom it finds missing, and keeps searching when it remembers
+  catching all seven.
 - A caught hider can win on points, and a tie is shared.
 - The map for a hider's step shows their own cover. Any other map shows the cover for the smallest
   free child, or for Ada once everyone is caught.
 - The advice shows the least that a step scores for creeping if the hider stays free, so it's only
-  doubled when all three looks have the spot in view. It leaves out points for hiding or betraying.
+  doubled when all three looks have the spot in view. It leaves out points for hiding or betraying,
+  and shows no range.
 - The map and the advice beside it fit in 80 columns. Five or more initials are run together.
 - The final scores run from the highest down, with the smaller child first in a tie.
-- A human seeker is shown no scores and no free hider's place until the round ends.
+- A human seeker is shown no scores and no free hider's place until the round ends. They're told
+  who hid whom, by name and never by place, and who was freed, but not by whom or who failed. The
+  computer seeker is told none of that.
 - A move that's refused or not understood costs no turn. The end of the input quits, with exit
   code 0.

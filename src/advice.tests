@@ -52,7 +52,7 @@ fn scored_by_step(take round: Round, child: Child, to: Spot) -> List<Int> {
   var scored = List<Int>()
   for look in looks(round.seeker) {
     var after = copy round
-    for verdict in after.look(look.facing) {
+    for verdict in after.look(look.facing).verdicts {
       if verdict.child == child and verdict.fate is not :caught(_) {
         scored.push(points_from(verdict, child))
       }

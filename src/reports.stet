@@ -31,6 +31,8 @@ pub fn describe_refusal(refusal: Refusal) -> Text {
     :taken_by(child) => "{child.title} is standing there."
     :taken_by_seeker => "The seeker is standing there."
     :turns_too_far => "You can't turn that far."
+    :not_caught(child) => "{child.title} isn't caught."
+    :out_of_reach(child) => "{child.title} is too far away."
   }
 }
 

@@ -1,9 +1,10 @@
 // The rules of a round. In each turn the seeker walks with eyes shut, the free hiders step one at
-// a time from the smallest up, and then the seeker turns and looks.
+// a time from the smallest up, and then the seeker turns and looks. In place of a step, a hider may
+// try to free a caught child, and the look decides whether that works.
 import ./children { Child, Hider }
 import ./plain { Heading, Spot }
 import ./sight { Pose }
-import ./verdicts { Verdict, is_in_plain_sight, is_seen, judge }
+import ./verdicts { Findings, Rescue, is_in_plain_sight, is_seen, judge }
 
 pub const last_turn = 20
 
@@ -11,28 +12,50 @@ pub const last_turn = 20
 pub const seeker_paces = 1
 pub const hider_paces = 1
 
+// How far a rescuer can reach.
+const rescue_paces = 1
+
 // How far the seeker can turn before a look, in eighths of a circle.
 pub const max_swivel = 1
 
 // What happens next. A step names its hider by their position in `hiders`.
 pub type Stage = walk | step(Size) | look | over
 
-pub type Refusal = too_far | taken_by(Child) | taken_by_seeker | turns_too_far
+pub type Refusal =
+  | too_far
+  | taken_by(Child)
+  | taken_by_seeker
+  | turns_too_far
+  | not_caught(Child)
+  | out_of_reach(Child)
+
+// A try at a rescue. It names both children by their positions in `hiders`.
+pub data Attempt { rescuer: Size, captive: Size }
 
 pub type Round {
   pub readonly seeker: Pose,
   pub readonly hiders: List<Hider>,
   // Where the hiders were when the seeker last stopped walking.
   pub readonly before_steps: List<Hider> = [],
+  // The rescues that have been tried since the last look.
+  pub readonly attempts: List<Attempt> = [],
   pub readonly turn: Int = 1,
   pub readonly stage: Stage = :walk,
 }
   claim stand_apart(@seeker.spot, @hiders)
   claim if @stage is :step(at) { at < @hiders.size and not @hiders[at].is_caught }
-  // Once caught, a child stays caught and stands still.
+  // Whoever is trying a rescue is free, is beside a caught child, and has had their go.
+  claim every attempt in @attempts {
+    is_within_reach(@hiders, attempt) and has_had_go(@stage, attempt.rescuer)
+  }
+  // A caught child stands still, and stays caught until a look misses both them and a rescuer.
   claim every method {
     @hiders.size == (old @hiders).size and every at, before in old @hiders {
-      if before.is_caught { @hiders[at].is_caught and @hiders[at].spot == before.spot }
+      if before.is_caught {
+        @hiders[at].spot == before.spot
+          and (@hiders[at].is_caught
+            or (old @stage is :look and is_rescued(@seeker, old @hiders, old @attempts, at)))
+      }
     }
   }
   // Nobody joins, leaves, changes size or loses their place in the order of steps.
@@ -47,13 +70,36 @@ fn stand_apart(seeker: Spot, hiders: [Hider]) -> Bool {
   }
 }
 
-spec fn nobody_is_newly_caught(before: [Hider], after: [Hider]) -> Bool {
+spec fn nobody_is_caught_or_freed(before: [Hider], after: [Hider]) -> Bool {
   after.size == before.size and every at, hider in after { hider.is_caught == before[at].is_caught }
 }
 
 // This leaves out `paces_to` and the constants above, so that a slip in those can't change it too.
 spec fn is_within_a_pace(from: Spot, to: Spot) -> Bool {
   -1 <= to.east - from.east <= 1 and -1 <= to.north - from.north <= 1
+}
+
+spec fn is_within_reach(hiders: [Hider], attempt: Attempt) -> Bool {
+  attempt.rescuer < hiders.size
+    and attempt.captive < hiders.size
+    and not hiders[attempt.rescuer].is_caught
+    and hiders[attempt.captive].is_caught
+    and is_within_a_pace(hiders[attempt.rescuer].spot, hiders[attempt.captive].spot)
+}
+
+spec fn has_had_go(stage: Stage, at: Int) -> Bool {
+  stage is :look or (stage is :step(next) and at < next)
+}
+
+// Whether someone tried to free the hider at position `at`, and the look saw neither of them.
+spec fn is_rescued(look: Pose, hiders: [Hider], attempts: [Attempt], at: Int) -> Bool {
+  any attempt in attempts { attempt.captive == at and goes_unseen(look, hiders, attempt) }
+}
+
+spec fn goes_unseen(look: Pose, hiders: [Hider], attempt: Attempt) -> Bool {
+  every at, hider in hiders {
+    if at == attempt.rescuer or at == attempt.captive { not is_in_plain_sight(look, hiders, hider) }
+  }
 }
 
 // Whether `stage` is the step of the first free hider at or after position `from`, or the look if
@@ -75,7 +121,7 @@ pub fn Round.new(seeker: Pose, take hiders: List<Hider>) -> Round {
   require every at in 1..hiders.size { hiders[at - 1].child.girth < hiders[at].child.girth }
 
   claim result.turn == 1 and result.stage is :walk
-  claim result.seeker == seeker and result.hiders == hiders
+  claim result.seeker == seeker and result.hiders == hiders and result.attempts.is_empty()
 
   Round { seeker, hiders }
 }
@@ -91,7 +137,7 @@ pub fn Round.walk_refusal(self, to: Spot) -> Refusal? {
 pub fn Round.walk(edit self, to: Spot) {
   require @stage is :walk
 
-  claim nobody_is_newly_caught(old @hiders, @hiders)
+  claim nobody_is_caught_or_freed(old @hiders, @hiders) and @attempts == old @attempts
   claim succeeds
     == (is_within_a_pace(old @seeker.spot, to)
       and every hider in old @hiders { not (hider.is_caught and hider.spot == to) })
@@ -127,7 +173,7 @@ pub fn Round.step_refusal(self, at: Size, to: Spot) -> Refusal? {
 pub fn Round.step(edit self, to: Spot) {
   require @stage is :step(_)
 
-  claim nobody_is_newly_caught(old @hiders, @hiders)
+  claim nobody_is_caught_or_freed(old @hiders, @hiders) and @attempts == old @attempts
   claim @seeker == old @seeker and @before_steps == old @before_steps and @turn == old @turn
   claim if old @stage is :step(mover) {
     succeeds
@@ -150,6 +196,58 @@ pub fn Round.step(edit self, to: Spot) {
   if @step_refusal(at, to) is some(refusal) { fail refusal }
   @hiders[at].spot = to
   @stage = next_to_step(@hiders, at + 1)
+}
+
+// The rescues that the hider at position `at` could try, from the smallest caught child up.
+pub fn Round.open_rescues(self, at: Size) -> List<Attempt> {
+  var open = List<Attempt>()
+  for captive in 0..@hiders.size {
+    if @rescue_refusal(at, captive) is none { open.push(Attempt { rescuer: at, captive }) }
+  }
+
+  open
+}
+
+fn Round.rescue_refusal(self, at: Size, captive: Size) -> Refusal? {
+  Hider { child, spot, is_caught } = @hiders[captive]
+  if not is_caught { return :not_caught(child) }
+  if @hiders[at].spot.paces_to(spot) > rescue_paces { return :out_of_reach(child) }
+  none
+}
+
+// The hider whose go it is stays put, and tries to free the one at position `captive`.
+pub fn Round.try_to_free(edit self, captive: Size) {
+  require @stage is :step(_) and captive < @hiders.size
+
+  claim if fails { self == old self }
+  claim self == Round { ..old self, attempts: @attempts, stage: @stage }
+  claim if old @stage is :step(rescuer) {
+    succeeds == is_within_reach(@hiders, Attempt { rescuer, captive })
+  }
+
+  claim if succeeds and old @stage is :step(rescuer) {
+    @attempts == old @attempts + [Attempt { rescuer, captive }]
+      and is_next_go(@stage, @hiders, rescuer + 1)
+  }
+
+  :step(at) = @stage else panic("the stage is required to be a step")
+  if @rescue_refusal(at, captive) is some(refusal) { fail refusal }
+  @attempts.push(Attempt { rescuer: at, captive })
+  @stage = next_to_step(@hiders, at + 1)
+}
+
+// How the attempt goes at that look, with everyone where they are now.
+pub fn Round.judge_rescue(self, look: Pose, attempt: Attempt) -> Rescue {
+  claim result.rescuer == @hiders[attempt.rescuer].child
+  claim result.captive == @hiders[attempt.captive].child
+  claim result.has_worked == goes_unseen(look, @hiders, attempt)
+
+  (rescuer, captive) = (@hiders[attempt.rescuer], @hiders[attempt.captive])
+  Rescue {
+    rescuer: rescuer.child,
+    captive: captive.child,
+    has_worked: not is_seen(look, @hiders, rescuer) and not is_seen(look, @hiders, captive),
+  }
 }
 
 fn next_to_step(hiders: [Hider], from: Int) -> Stage {
@@ -175,8 +273,8 @@ pub fn looks(seeker: Pose) -> List<Pose> {
   })
 }
 
-// Returns a verdict on each hider who was still free.
-pub fn Round.look(edit self, facing: Heading) -> List<Verdict> {
+// The look is judged before anyone is freed.
+pub fn Round.look(edit self, facing: Heading) -> Findings {
   require @stage is :look
 
   claim fails == not can_swivel(old @seeker.facing, facing)
@@ -190,30 +288,44 @@ pub fn Round.look(edit self, facing: Heading) -> List<Verdict> {
     }
   }
 
-  // A child is caught exactly when they're in view, and nobody blocks the line to them.
+  // A free child is caught exactly when they're in view, and nobody blocks the line to them. A
+  // caught one is freed exactly when someone tried, and the look saw neither of them.
   claim if succeeds {
     every at, before in old @hiders {
       @hiders[at].spot == before.spot
         and @hiders[at].is_caught
-          == (before.is_caught or is_in_plain_sight(@seeker, old @hiders, before))
+          == if before.is_caught {
+            not is_rescued(@seeker, old @hiders, old @attempts, at)
+          } else {
+            is_in_plain_sight(@seeker, old @hiders, before)
+          }
     }
   }
 
   claim if succeeds {
-    result == (old @hiders)
+    result.verdicts == (old @hiders)
       .filter(hider => not hider.is_caught)
       .map(hider => judge(@seeker, old @before_steps, old @hiders, hider))
   }
 
+  claim if succeeds {
+    result.rescues == (old @attempts).map(attempt => (old self).judge_rescue(@seeker, attempt))
+      and @attempts.is_empty()
+  }
+
   if not can_swivel(@seeker.facing, facing) { fail Refusal.turns_too_far }
-  @seeker.facing = facing
-  found = @hiders
+  look = Pose { ..@seeker, facing }
+  verdicts = @hiders
     .filter(hider => not hider.is_caught)
-    .map(hider => judge(@seeker, @before_steps, @hiders, hider))
-  @hiders = @hiders.map(hider => Hider {
-    ..hider,
-    is_caught: hider.is_caught or is_seen(@seeker, @hiders, hider),
+    .map(hider => judge(look, @before_steps, @hiders, hider))
+  rescues = @attempts.map(attempt => @judge_rescue(look, attempt))
+  @hiders = List.filled_by(@hiders.size, at => Hider {
+    ..@hiders[at],
+    is_caught: @is_caught_after(look, at),
   })
+
+  @seeker = look
+  @attempts.clear()
 
   if @turn >= last_turn or @hiders.all(hider => hider.is_caught) {
     @stage = :over
@@ -222,7 +334,12 @@ pub fn Round.look(edit self, facing: Heading) -> List<Verdict> {
     @stage = :walk
   }
 
-  found
+  Findings { verdicts, rescues }
+}
+
+fn Round.is_caught_after(self, look: Pose, at: Size) -> Bool {
+  if not @hiders[at].is_caught { return is_seen(look, @hiders, @hiders[at]) }
+  not @attempts.any(attempt => attempt.captive == at and @judge_rescue(look, attempt).has_worked)
 }
 
 // All that the seeker gets from a look.

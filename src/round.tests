@@ -65,3 +65,61 @@ test "the round ends when everyone is caught, or after the last turn" {
 
   expect round.stage == :over and round.turn == turns
 }
+
+// Ada tries to free Ben, and the seeker looks north. Returns who's caught after that.
+fn caught_after_rescue(take hiders: List<Hider>) -> List<Child> {
+  var round = scene(hiders)
+  scurry(edit round, [], [(:ada, :ben)])
+  has_worked =
+    round.look(:north).rescues == [Rescue { rescuer: :ada, captive: :ben, has_worked: true }]
+  expect has_worked == not round.caught().has(:ben)
+  round.caught()
+}
+
+test "a rescue works out of view, on the very edge of the view, or behind a larger child" {
+  expect caught_after_rescue([free(:ada, 1, -3), statue(:ben, 0, -2)]) == []
+  expect caught_after_rescue([free(:ada, 2, 0), statue(:ben, 2, 1)]) == []
+  expect caught_after_rescue([free(:ada, 0, 4), statue(:ben, 0, 3), statue(:gus, 0, 2)]) == [:gus]
+}
+
+test "a rescue fails if the look sees either child" {
+  expect caught_after_rescue([free(:ada, 0, 3), statue(:ben, 0, 2)]) == [:ben]
+  expect caught_after_rescue([free(:ada, 2, 2), statue(:ben, 2, 1)]) == [:ada, :ben]
+}
+
+test "only a caught child who's one pace away can be tried" {
+  var round = scene([free(:ada, 1, -2), statue(:ben, 3, -2), free(:cleo, 0, -2), free(:dev, 9, -7)])
+  round.walk(spot(0, 0))
+  before = copy round
+  expect round.try_to_free(0) fails :not_caught(:ada)
+  expect round.try_to_free(1) fails :out_of_reach(:ben)
+  expect round.try_to_free(2) fails :not_caught(:cleo)
+  expect round.try_to_free(3) fails :not_caught(:dev)
+  expect round == before and round.open_rescues(0) == []
+}
+
+test "a try lasts for one look only" {
+  var round = scene([free(:ada, 0, 3), statue(:ben, 0, 2)])
+  scurry(edit round, [], [(:ada, :ben)])
+  _ = round.look(:northeast)
+  scurry(edit round, [])
+  expect round.look(:east).rescues == [] and round.caught() == [:ben]
+}
+
+test "a freed child steps in the next turn, and can be caught and freed again" {
+  var round = scene([free(:ada, 2, 0), statue(:gus, 3, 1)])
+  for to in [spot(2, 1), spot(3, 1), spot(2, 1)] {
+    scurry(edit round, [], [(:ada, :gus)])
+    _ = round.look(:northwest)
+    expect round.caught() == []
+    scurry(edit round, [])
+    _ = round.look(:north)
+
+    // Ada slips out of view while Gus is caught, and comes back as the seeker turns away.
+    scurry(edit round, [(:ada, spot(2, -1)), (:gus, to)])
+    _ = round.look(:northeast)
+    expect round.caught() == [:gus] and round.hiders[1].spot == to
+    scurry(edit round, [(:ada, spot(2, 0))])
+    _ = round.look(:north)
+  }
+}

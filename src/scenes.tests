@@ -20,10 +20,16 @@ pub fn scene(take hiders: List<Hider>) -> Round {
 }
 
 // Plays a turn up to its look. Everyone stays where they are, but for the steps that are listed.
-pub fn scurry(edit round: Round, steps: [(Child, Spot)]) {
+// Each of `rescues` is a rescuer, and whom they try to free.
+pub fn scurry(edit round: Round, steps: [(Child, Spot)], rescues: [(Child, Child)] = []) {
   round.walk(round.seeker.spot)
   while round.stage is :step(at) {
     hider = round.hiders[at]
+    if rescues.first_where(rescue => rescue.0 == hider.child) is some((_, captive)) {
+      round.try_to_free(round.hiders.find_where(other => other.child == captive) else panic("who?"))
+      continue
+    }
+
     round.step(steps.first_where(step => step.0 == hider.child).map(step => step.1) else hider.spot)
   }
 }

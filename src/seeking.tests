@@ -11,7 +11,7 @@ fn hunt(take hiders: List<Hider>, seed: Int, turns: Int) -> List<Pose> {
     plans.push(plan)
     round.walk(plan.spot)
     while round.stage is :step(at) { round.step(round.hiders[at].spot) }
-    if round.look(plan.facing).any(verdict => verdict.fate is :caught(_)) { break }
+    if round.look(plan.facing).verdicts.any(verdict => verdict.fate is :caught(_)) { break }
     seeker.notice(round.glimpse())
   }
 

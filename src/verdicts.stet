@@ -1,4 +1,4 @@
-// What a look finds: who is seen, who was hidden by whom, and who was betrayed.
+// What a look finds: who is seen, who was hidden by whom, who was betrayed, and who is freed.
 import ./children { Child, Hider }
 import ./plain { Spot }
 import ./sight { Figure, Pose, hides }
@@ -6,6 +6,12 @@ import ./sight { Figure, Pose, hides }
 pub type Fate = out_of_view | hidden(covers: List<Child>) | caught(traitors: List<Child>)
 
 pub data Verdict { child: Child, paces: Size, fate: Fate }
+
+// How a try at freeing a caught child went.
+pub data Rescue { rescuer: Child, captive: Child, has_worked: Bool }
+
+// A verdict on each hider who was still free, and a rescue for each who tried one, smallest first.
+pub data Findings { verdicts: List<Verdict>, rescues: List<Rescue> = [] }
 
 // Everyone who blocks the line from `eye` to `target`, whether or not they've been caught.
 pub fn covers(eye: Spot, hiders: [Hider], target: Figure) -> List<Child> {

@@ -3,7 +3,7 @@ import ./scenes { free, scene, scurry, spot, statue }
 fn fates(take hiders: List<Hider>, steps: [(Child, Spot)]) -> List<Fate> {
   var round = scene(hiders)
   scurry(edit round, steps)
-  round.look(:north).map(verdict => verdict.fate)
+  round.look(:north).verdicts.map(verdict => verdict.fate)
 }
 
 test "a look names everyone who's in the way" {

@@ -55,7 +55,7 @@ pub fn Contest.scurry(edit self, player: Child?) {
 }
 
 pub fn Contest.look(edit self, facing: Heading) -> List<Verdict> {
-  found = @round.look(facing).verdicts
+  found = @round.look(facing)
   @scores.add(found)
-  found
+  found.verdicts
 }

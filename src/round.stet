@@ -4,7 +4,7 @@
 import ./children { Child, Hider }
 import ./plain { Heading, Spot }
 import ./sight { Pose }
-import ./verdicts { Findings, Rescue, is_in_plain_sight, is_seen, judge }
+import ./verdicts { Findings, Rescue, Verdict, is_in_plain_sight, is_seen, judge }
 
 pub const last_turn = 20
 
@@ -39,6 +39,9 @@ pub type Round {
   pub readonly before_steps: List<Hider> = [],
   // The rescues that have been tried since the last look.
   pub readonly attempts: List<Attempt> = [],
+  // Every catch so far, oldest first. The traitors aren't kept in a Hider, which the seeker may
+  // see.
+  pub readonly catches: List<Verdict> = [],
   pub readonly turn: Int = 1,
   pub readonly stage: Stage = :walk,
 }
@@ -102,6 +105,14 @@ spec fn goes_unseen(look: Pose, hiders: [Hider], attempt: Attempt) -> Bool {
   }
 }
 
+spec fn is_latest_traitor(catches: [Verdict], traitor: Child, victim: Child) -> Bool {
+  any at, verdict in catches {
+    verdict.child == victim
+      and (verdict.fate is :caught(traitors) and traitors.has(traitor))
+      and every later in at + 1..catches.size { catches[later].child != victim }
+  }
+}
+
 // Whether `stage` is the step of the first free hider at or after position `from`, or the look if
 // there's none.
 spec fn is_next_go(stage: Stage, hiders: [Hider], from: Int) -> Bool {
@@ -121,7 +132,8 @@ pub fn Round.new(seeker: Pose, take hiders: List<Hider>) -> Round {
   require every at in 1..hiders.size { hiders[at - 1].child.girth < hiders[at].child.girth }
 
   claim result.turn == 1 and result.stage is :walk
-  claim result.seeker == seeker and result.hiders == hiders and result.attempts.is_empty()
+  claim result.seeker == seeker and result.hiders == hiders
+  claim result.attempts.is_empty() and result.catches.is_empty()
 
   Round { seeker, hiders }
 }
@@ -137,7 +149,8 @@ pub fn Round.walk_refusal(self, to: Spot) -> Refusal? {
 pub fn Round.walk(edit self, to: Spot) {
   require @stage is :walk
 
-  claim nobody_is_caught_or_freed(old @hiders, @hiders) and @attempts == old @attempts
+  claim nobody_is_caught_or_freed(old @hiders, @hiders)
+  claim @attempts == old @attempts and @catches == old @catches
   claim succeeds
     == (is_within_a_pace(old @seeker.spot, to)
       and every hider in old @hiders { not (hider.is_caught and hider.spot == to) })
@@ -173,7 +186,8 @@ pub fn Round.step_refusal(self, at: Size, to: Spot) -> Refusal? {
 pub fn Round.step(edit self, to: Spot) {
   require @stage is :step(_)
 
-  claim nobody_is_caught_or_freed(old @hiders, @hiders) and @attempts == old @attempts
+  claim nobody_is_caught_or_freed(old @hiders, @hiders)
+  claim @attempts == old @attempts and @catches == old @catches
   claim @seeker == old @seeker and @before_steps == old @before_steps and @turn == old @turn
   claim if old @stage is :step(mover) {
     succeeds
@@ -241,12 +255,15 @@ pub fn Round.judge_rescue(self, look: Pose, attempt: Attempt) -> Rescue {
   claim result.rescuer == @hiders[attempt.rescuer].child
   claim result.captive == @hiders[attempt.captive].child
   claim result.has_worked == goes_unseen(look, @hiders, attempt)
+  claim result.is_by_traitor == is_latest_traitor(@catches, result.rescuer, result.captive)
 
   (rescuer, captive) = (@hiders[attempt.rescuer], @hiders[attempt.captive])
+  latest = @catches.last_where(verdict => verdict.child == captive.child)
   Rescue {
     rescuer: rescuer.child,
     captive: captive.child,
     has_worked: not is_seen(look, @hiders, rescuer) and not is_seen(look, @hiders, captive),
+    is_by_traitor: latest?.fate is some(:caught(traitors)) and traitors.has(rescuer.child),
   }
 }
 
@@ -311,6 +328,7 @@ pub fn Round.look(edit self, facing: Heading) -> Findings {
   claim if succeeds {
     result.rescues == (old @attempts).map(attempt => (old self).judge_rescue(@seeker, attempt))
       and @attempts.is_empty()
+      and @catches == old @catches + result.verdicts.filter(verdict => verdict.fate is :caught(_))
   }
 
   if not can_swivel(@seeker.facing, facing) { fail Refusal.turns_too_far }
@@ -326,6 +344,7 @@ pub fn Round.look(edit self, facing: Heading) -> Findings {
 
   @seeker = look
   @attempts.clear()
+  @catches += verdicts.filter(verdict => verdict.fate is :caught(_))
 
   if @turn >= last_turn or @hiders.all(hider => hider.is_caught) {
     @stage = :over

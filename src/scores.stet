@@ -1,11 +1,12 @@
 // What the hiders earn from each look.
 import ./children { Child }
-import ./verdicts { Verdict }
+import ./verdicts { Findings, Rescue, Verdict }
 
 // Creeping scores from this far out, and a point more for each pace closer.
 pub const scoring_range = 5
 pub const shelter_points = 1
 pub const betrayal_points = 10
+pub const rescue_points = 5
 
 // Being hidden right in the seeker's view counts double.
 pub fn creeping_points(paces: Size, is_hidden: Bool) -> Int {
@@ -37,25 +38,42 @@ pub proof fn closer_never_scores_less_for_the_same_fate(far: Verdict, paces: Siz
   }
 }
 
+// What the rescue earns the rescuer, if it works.
+pub fn reward(rescue: Rescue) -> Int {
+  if rescue.is_by_traitor { 0 } else { rescue_points }
+}
+
+// All that `child` earns from one look.
+pub fn points_at_look(found: Findings, child: Child) -> Int {
+  claim result
+    == found.verdicts.sum(verdict => points_from(verdict, child))
+      + 5 * found.rescues.count(rescue => {
+        rescue.rescuer == child and rescue.has_worked and not rescue.is_by_traitor
+      })
+
+  found.verdicts.sum(verdict => points_from(verdict, child)) + found.rescues.sum(rescue => {
+    if rescue.rescuer == child and rescue.has_worked { reward(rescue) } else { 0 }
+  })
+}
+
 pub type Scores { totals: Map<Child, Int> = Map() }
 
 pub fn Scores.new() -> Scores { Scores {} }
 
 pub fn Scores.total(self, child: Child) -> Int { @totals.get(child) else 0 }
 
-pub fn Scores.add(edit self, verdicts: [Verdict]) {
+pub fn Scores.add(edit self, found: Findings) {
   claim every child: Child {
-    @total(child) == (old self).total(child) + verdicts.sum(verdict => points_from(verdict, child))
+    @total(child) == (old self).total(child) + points_at_look(found, child)
   }
 
   for at, child in Child.all {
     invariant every other: Child {
       @total(other)
-        == (old self).total(other)
-          + if Int(other) < at { verdicts.sum(verdict => points_from(verdict, other)) } else { 0 }
+        == (old self).total(other) + if Int(other) < at { points_at_look(found, other) } else { 0 }
     }
 
-    @totals.get_or_insert(child, 0) += verdicts.sum(verdict => points_from(verdict, child))
+    @totals.get_or_insert(child, 0) += points_at_look(found, child)
   }
 }
 

@@ -7,8 +7,9 @@ pub type Fate = out_of_view | hidden(covers: List<Child>) | caught(traitors: Lis
 
 pub data Verdict { child: Child, paces: Size, fate: Fate }
 
-// How a try at freeing a caught child went.
-pub data Rescue { rescuer: Child, captive: Child, has_worked: Bool }
+// How a try at freeing a caught child went. A traitor is one who betrayed them at their latest
+// catch.
+pub data Rescue { rescuer: Child, captive: Child, has_worked: Bool, is_by_traitor: Bool = false }
 
 // A verdict on each hider who was still free, and a rescue for each who tried one, smallest first.
 pub data Findings { verdicts: List<Verdict>, rescues: List<Rescue> = [] }

@@ -126,7 +126,7 @@ test "a watcher reads what really happened, and the seeker moves as if the unsee
 test "each kind of ending is told truly" with scenarios {
   (seed, ending) = each(
     (4, "Dev wins!"),
-    (126, "Dev, Finn and Gus share the win!"),
+    (1377, "Dev, Finn and Gus share the win!"),
     (8, "by turn 6. The seeker wins!"),
     (14, "by turn 20. The seeker wins!"),
   )

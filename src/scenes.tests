@@ -23,6 +23,11 @@ pub fn scene(take hiders: List<Hider>) -> Round {
 // Each of `rescues` is a rescuer, and whom they try to free.
 pub fn scurry(edit round: Round, steps: [(Child, Spot)], rescues: [(Child, Child)] = []) {
   round.walk(round.seeker.spot)
+  take_goes(edit round, steps, rescues)
+}
+
+// The same, once the seeker has walked.
+pub fn take_goes(edit round: Round, steps: [(Child, Spot)], rescues: [(Child, Child)]) {
   while round.stage is :step(at) {
     hider = round.hiders[at]
     if rescues.first_where(rescue => rescue.0 == hider.child) is some((_, captive)) {

@@ -1,29 +1,36 @@
 // The computer seeker. It's never handed the round: all that it learns comes through `notice`,
-// and from that it guesses where the others are.
+// and from that it guesses where the others are. It isn't told of rescues, and can only suspect
+// them.
 import random
 import ./children { Child, Hider }
 import ./plain { Heading, Spot }
 import ./round { Glimpse, can_swivel, hider_paces, max_swivel, seeker_paces }
-import ./sight { Pose }
-import ./verdicts { is_covered }
+import ./sight { Pose, hides }
 
-// The chance that a child who hasn't been seen yet is at each of `plain.spots`.
-data Hunch { child: Child, chances: List<F64> }
+// What the seeker believes about one child. The chances and `still_caught` add up to 1.
+data Hunch {
+  child: Child,
+  chances: List<F64>,  // That they're free, and at each of `plain.spots`.
+  last_seen: Spot? = none,
+  still_caught: F64 = 0.0,  // The chance that they haven't been freed since they were last seen.
+}
 
-pub type Seeker { pose: Pose, statues: List<Hider>, hunches: List<Hunch>, rng: random.Rng }
+pub type Seeker { pose: Pose, hunches: List<Hunch>, rng: random.Rng }
 
 pub fn Seeker.new(pose: Pose, playing: [Child], take rng: random.Rng) -> Seeker {
   claim result.knows_nothing()
 
   anywhere = List.filled(plain.spots.size, 1.0 / F64(plain.spots.size))
   hunches = playing.map(child => Hunch { child, chances: anywhere })
-  Seeker { pose, statues: [], hunches, rng }
+  Seeker { pose, hunches, rng }
 }
 
 // It knows of no caught child, and takes each free one to be as likely at one spot as at another.
 pub spec fn Seeker.knows_nothing(self) -> Bool {
-  @statues.is_empty() and every hunch in @hunches {
-    every chance in hunch.chances { identical(chance, hunch.chances[0]) }
+  every hunch in @hunches {
+    hunch.last_seen is none
+      and identical(hunch.still_caught, 0.0)
+      and every chance in hunch.chances { identical(chance, hunch.chances[0]) }
   }
 }
 
@@ -40,11 +47,12 @@ const whim = 0.3
 
 // Chooses the walk and the look that are likeliest to catch someone, now or soon.
 pub fn Seeker.plan(edit self) -> Pose {
-  later = @places(foresight).flat_map(eye => prospects(eye, @statues, @hunches))
+  (statues, sought) = (@statues(), @sought())
+  later = @places(foresight).flat_map(eye => prospects(eye, statues, sought))
   var plans = List<(Pose, F64)>()
   for eye in @places(seeker_paces) {
-    stepped = @hunches.map(hunch => Hunch { ..hunch, chances: after_steps(hunch, eye, @statues) })
-    for now in prospects(eye, @statues, stepped) {
+    stepped = sought.map(hunch => Hunch { ..hunch, chances: after_steps(hunch, eye, statues) })
+    for now in prospects(eye, statues, stepped) {
       if not can_swivel(@pose.facing, now.pose.facing) { continue }
       worth = now.catches * (1.0 + whim * @rng.float()) + best_to_come(now.pose, later)
       plans.push((now.pose, worth))
@@ -54,8 +62,25 @@ pub fn Seeker.plan(edit self) -> Pose {
   (plans.max_by(plan => plan.1) else panic("the seeker can always stand still")).0
 }
 
+// If it remembers catching everyone, and the round is still going, then anyone may have been freed.
+fn Seeker.sought(self) -> List<Hunch> {
+  at_large = @hunches.filter(hunch => not hunch.is_statue())
+  if at_large.is_empty() { @hunches } else { at_large }
+}
+
+// A child who's been seen counts as caught until they're found missing.
+fn Hunch.is_statue(self) -> Bool { @still_caught > 0.0 }
+
+fn Seeker.statues(self) -> List<Hider> {
+  @hunches
+    .filter(hunch => hunch.is_statue())
+    .filter_map(hunch => Hider { child: hunch.child, spot: try hunch.last_seen, is_caught: true })
+}
+
+// It keeps off the spot of a child who seems to be missing too. They may only be hidden by someone
+// whom it can't see, and would then block the way.
 fn Seeker.places(self, paces: Int) -> List<Spot> {
-  @pose.spot.within(paces).filter(spot => not @statues.any(statue => statue.spot == spot))
+  @pose.spot.within(paces).filter(spot => not @hunches.any(hunch => hunch.last_seen == spot))
 }
 
 fn prospects(eye: Spot, statues: [Hider], hunches: [Hunch]) -> List<Prospect> {
@@ -63,7 +88,8 @@ fn prospects(eye: Spot, statues: [Hider], hunches: [Hunch]) -> List<Prospect> {
   for at, spot in plain.spots {
     var exposed = 0.0
     for hunch in hunches {
-      if not is_covered(eye, statues, hunch.child.at(spot)) { exposed += hunch.chances[at] }
+      chance = hunch.chances[at]
+      if chance > 0.0 and not hunch.has_cover(eye, statues, spot) { exposed += chance }
     }
 
     for edit prospect in found {
@@ -87,24 +113,64 @@ fn best_to_come(from: Pose, later: [Prospect]) -> F64 {
 
 pub fn Seeker.notice(edit self, glimpse: Glimpse) {
   @pose = glimpse.pose
-  @hunches.retain(hunch => not glimpse.seen.any(hider => hider.child == hunch.child))
-  for edit hunch in @hunches { hunch.chances = after_steps(hunch, @pose.spot, @statues) }
+  remembered = @statues()
+  for edit hunch in @hunches {
+    if glimpse.seen.first_where(hider => hider.child == hunch.child) is some(hider) {
+      hunch = Hunch.caught(hider)
+    } else {
+      hunch.chances = after_steps(hunch, @pose.spot, remembered)
+    }
+  }
 
-  // Whoever is seen is caught, and so will stay where they were seen.
-  for hider in glimpse.seen { _ = @statues.push_unique(hider) }
-  for edit hunch in @hunches { hunch.rule_out(@pose, @statues) }
+  // From the largest down, since one who turns out to be missing is no cover for the rest.
+  for at in reverse 0..@hunches.size {
+    if glimpse.seen.any(hider => hider.child == @hunches[at].child) { continue }
+    statues = @statues()
+    @hunches[at].doubt_capture(@pose, statues)
+    @hunches[at].rule_out(@pose, statues)
+  }
+}
+
+// Whoever is seen is caught, and stays where they were seen until they're freed.
+fn Hunch.caught(hider: Hider) -> Hunch {
+  nowhere = List.filled(plain.spots.size, 0.0)
+  Hunch { child: hider.child, chances: nowhere, last_seen: hider.spot, still_caught: 1.0 }
+}
+
+// The seeker's guess at the chance that a caught child is freed by a look that doesn't see them.
+const rescue_chance = 0.05
+
+// For a child whom this look didn't see. If it should have, they're missing, and are hunted.
+fn Hunch.doubt_capture(edit self, pose: Pose, statues: [Hider]) {
+  spot = @last_seen else return
+  freed = @still_caught * if @would_be_seen(pose, statues, spot) { 1.0 } else { rescue_chance }
+  @still_caught -= freed
+  @chances[spot.index()] += freed
+
+  // Nobody fits between the seeker and a spot right beside them, so that one is empty for sure.
+  if pose.has_in_view(spot) and pose.spot.offset_to(spot).length_squared() == 1 {
+    @last_seen = none
+  }
 }
 
 // Ground that looks empty may be hidden by someone who's hidden too, so a little doubt is left.
 fn Hunch.rule_out(edit self, pose: Pose, statues: [Hider]) {
   for at, spot in plain.spots {
-    if pose.has_in_view(spot) and not is_covered(pose.spot, statues, @child.at(spot)) {
-      @chances[at] *= 0.01
-    }
+    if @would_be_seen(pose, statues, spot) { @chances[at] *= 0.01 }
   }
 
-  total = @chances.sum()
+  total = @chances.sum() + @still_caught
   for edit chance in @chances { chance /= total }
+  @still_caught /= total
+}
+
+fn Hunch.would_be_seen(self, pose: Pose, statues: [Hider], spot: Spot) -> Bool {
+  pose.has_in_view(spot) and not @has_cover(pose.spot, statues, spot)
+}
+
+// A child who's been freed has left no statue of their own to hide behind.
+fn Hunch.has_cover(self, eye: Spot, statues: [Hider], spot: Spot) -> Bool {
+  statues.any(statue => statue.child != @child and hides(eye, statue.figure(), @child.at(spot)))
 }
 
 // The chance that a hider doesn't step. Without it, the seeker would expect them always to slip
@@ -115,7 +181,7 @@ const standing_still = 0.3
 fn after_steps(hunch: Hunch, eye: Spot, statues: [Hider]) -> List<F64> {
   appeal = plain.spots.map(spot => {
     closeness = 1.0 / F64(1 + eye.paces_to(spot))
-    if is_covered(eye, statues, hunch.child.at(spot)) { 50.0 * closeness } else { closeness }
+    if hunch.has_cover(eye, statues, spot) { 50.0 * closeness } else { closeness }
   })
 
   var chances = hunch.chances.map(chance => standing_still * chance)

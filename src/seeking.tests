@@ -1,5 +1,5 @@
-import ./round { last_turn }
-import ./scenes { free, scene, scurry, statue }
+import ./round { Round, last_turn }
+import ./scenes { free, scene, scurry, spot, statue, take_goes }
 
 // Lets the seeker hunt hiders who never step, and returns its plans until one of them is caught.
 fn hunt(take hiders: List<Hider>, seed: Int, turns: Int) -> List<Pose> {
@@ -37,4 +37,86 @@ test "it does the same wherever an unseen child is" (one: Spot, other: Spot, see
 
   both = min(plans[0].size, plans[1].size)
   expect plans[0][..both] == plans[1][..both]
+}
+
+// A seeker in the middle, who has had each of these looks: a way to face, and who was there.
+fn seeker_after(playing: [Child], looks: [(Heading, List<Hider>)], seed: Int) -> Seeker {
+  var seeker = Seeker.new(Pose { spot: plain.middle, facing: :north }, playing, random.new(seed))
+  for (facing, hiders) in looks {
+    seeker.notice(Round.new(Pose { spot: plain.middle, facing }, hiders).glimpse())
+  }
+
+  seeker
+}
+
+// Plays a turn in which no hider steps, but for those that are listed. Returns the seeker's plan.
+fn Seeker.play_turn(
+  edit self,
+  edit round: Round,
+  steps: [(Child, Spot)] = [],
+  rescues: [(Child, Child)] = [],
+) -> Pose {
+  plan = @plan()
+  round.walk(plan.spot)
+  take_goes(edit round, steps, rescues)
+  _ = round.look(plan.facing)
+  @notice(round.glimpse())
+  plan
+}
+
+test "it hunts a child whom it finds missing" {
+  gus = statue(:gus, 0, 3)
+  var seeker = seeker_after([:gus], [(:north, [gus]), (:south, []), (:south, [])], each(1..4))
+  expect seeker.statues() == [gus]
+
+  var round = scene([free(:gus, each(-4, 4), 1)])
+  seeker.notice(round.glimpse())
+  expect seeker.statues() == [] and seeker.hunches[0].chances.sum() > 0.999
+  while round.stage is not :over { _ = seeker.play_turn(edit round) }
+  expect round.turn <= 3 and seeker.statues() == round.hiders
+}
+
+test "a missing child is no cover, so the one behind them is missed by the same look" {
+  (ada, gus) = (statue(:ada, 0, 4), statue(:gus, 0, 2))
+  looks: List<(Heading, List<Hider>)> = [(:north, [ada]), (:north, [ada, gus])]
+  expect seeker_after([:ada, :gus], looks, 1).statues() == [ada, gus]
+  expect seeker_after([:ada, :gus], looks + [(:north, [])], 1).statues() == []
+}
+
+test "it keeps off the spot of a child who only seems to be missing" {
+  // Gus is out of view, and his shoulder hides Ada.
+  (ada, gus) = (statue(:ada, 1, 1), free(:gus, 1, 0))
+  seeker = seeker_after([:ada, :gus], [(:north, [ada]), (:north, [ada, gus])], 1)
+  expect seeker.statues() == [] and not seeker.places(1).has(ada.spot)
+}
+
+test "it walks on a spot again once it's sure that the child has gone" {
+  ada = statue(:ada, 0, 1)
+  expect not seeker_after([:ada], [(:north, [ada]), (:south, [])], 1).places(1).has(ada.spot)
+  expect seeker_after([:ada], [(:north, [ada]), (:north, [])], 1).places(1).has(ada.spot)
+  moved = seeker_after([:ada], [(:north, [ada]), (:south, [statue(:ada, 0, -1)])], 1)
+  expect moved.places(1).has(ada.spot) and not moved.places(1).has(spot(0, -1))
+}
+
+test "an unseen rescue changes nothing, and it searches on when it remembers catching all seven" {
+  var hiders = Child.all.map(child => statue(child, 2 * Int(child) - 8, 7))
+  hiders[0] = free(:ada, 1, -2)
+  hiders[1] = statue(:ben, 0, -3)
+  var round = scene(hiders), seeker = seeker_after(Child.all, [(:south, [hiders[1]])], seed: 1)
+  seeker.notice(round.glimpse())
+
+  // Ada frees Ben, and in the other round she stays.
+  var other_round = copy round, other_seeker = copy seeker
+  expect seeker.play_turn(edit round, rescues: [(:ada, :ben)])
+    == other_seeker.play_turn(edit other_round)
+  expect not round.hiders[1].is_caught and other_round.hiders[1].is_caught
+
+  // With this seed, her step takes her into the next look, which doesn't see Ben or his old spot.
+  steps = [(Child.ada, spot(1, -1)), (Child.ben, spot(each(0, 1), -4))]
+  expect seeker.play_turn(edit round, steps) == other_seeker.play_turn(edit other_round, steps)
+  expect not round.seeker.has_in_view(hiders[1].spot) and seeker.statues().size == 7
+  expect round.stage == :walk and other_round.stage == :over
+
+  while round.stage is not :over { _ = seeker.play_turn(edit round) }
+  expect round.hiders.all(hider => hider.is_caught) and round.turn <= 8
 }

@@ -3,7 +3,7 @@ import ./children { Child }
 import ./commands { Stride }
 import ./plain { Heading, Spot }
 import ./round { Round, looks }
-import ./scores { creeping_points }
+import ./scores { creeping_points, reward }
 import ./verdicts { covers, judge }
 
 // A line for each step that the hider at position `at` could try, if nobody else were to move.
@@ -14,6 +14,15 @@ pub fn describe_steps(round: Round, at: Size) -> List<Text> {
     to = stride.from(round.hiders[at].spot) else return "{word.pad_end(4)} -"
     if round.step_refusal(at, to) is not none { return "{word.pad_end(4)} -" }
     "{word.pad_end(4)} {describe_safety(round, at, to)}{describe_victims(round, at, to)}"
+  })
+}
+
+// A line for each rescue that the hider at position `at` could try, if nobody else were to move.
+pub fn describe_rescues(round: Round, at: Size) -> List<Text> {
+  round.open_rescues(at).map(attempt => {
+    outcomes = looks(round.seeker).map(look => round.judge_rescue(look, attempt))
+    spoiled = outcomes.count(rescue => not rescue.has_worked)
+    "free {outcomes[0].captive.title} +{reward(outcomes[0])} fails {spoiled}/{outcomes.size}"
   })
 }
 

@@ -29,6 +29,12 @@ pub fn parse_stride(words: [Text]) -> Stride? {
   Stride { heading: if word == "stay" { none } else { try parse_heading(word) } }
 }
 
+// Reads "free ben".
+pub fn parse_rescue(words: [Text]) -> Child? {
+  ["free", name] = words else return none
+  Child.from_name(name)
+}
+
 // Reads a step and then a look, as in "ne left" or "stay nw". With no look the seeker keeps
 // `facing`, and "left" or "right" alone takes no step.
 pub fn parse_search(words: [Text], facing: Heading) -> (Stride, Heading)? {

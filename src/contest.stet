@@ -7,7 +7,7 @@ import ./round { Round }
 import ./scores { Scores }
 import ./seeking { Seeker }
 import ./sight { Pose }
-import ./verdicts { Verdict }
+import ./verdicts { Findings }
 
 pub type Contest {
   pub readonly round: Round,
@@ -44,6 +44,7 @@ pub fn computer_seeker(seed: Int) -> Seeker {
 
 pub fn Contest.walk(edit self, to: Spot) { @round.walk(to) }
 pub fn Contest.step(edit self, to: Spot) { @round.step(to) }
+pub fn Contest.try_to_free(edit self, captive: Child) { @round.try_to_free(Int(captive)) }
 
 // Has the computer step for each hider in turn, until it's time to look or it's `player`'s go.
 pub fn Contest.scurry(edit self, player: Child?) {
@@ -54,8 +55,8 @@ pub fn Contest.scurry(edit self, player: Child?) {
   }
 }
 
-pub fn Contest.look(edit self, facing: Heading) -> List<Verdict> {
+pub fn Contest.look(edit self, facing: Heading) -> Findings {
   found = @round.look(facing)
   @scores.add(found)
-  found.verdicts
+  found
 }

@@ -1,5 +1,10 @@
 import ./referee
 
+// A contest that starts with the seven hiders where they're given, and the seeker in the middle.
+pub fn staged(take hiders: List<Hider>) -> Contest {
+  Contest { ..Contest.new(0), round: Round.new(first_pose, hiders) }
+}
+
 // Plays a turn with computer hiders, and has the referee check it.
 fn Contest.play_turn(edit self, plan: Pose) {
   start = copy @round.hiders
@@ -9,7 +14,7 @@ fn Contest.play_turn(edit self, plan: Pose) {
   lineup = copy @round.hiders
   found = @look(plan.facing)
 
-  expect found.map(verdict => (verdict.child, verdict.fate))
+  expect found.verdicts.map(verdict => (verdict.child, verdict.fate))
     == lineup
       .filter(hider => not hider.is_caught)
       .map(hider => (hider.child, referee.fate(plan, before_steps, lineup, hider)))

@@ -173,6 +173,22 @@ test "each hider is told truly of ducks, cover, betrayals and refusals" with sce
   })
 }
 
+test "a rescuer is told truly of their chances, and of how each try went" with scenarios {
+  with_game(() => {
+    var told = ""
+    for player in Child.all {
+      told += retold(6, narrator.hide(6, player, [:helps], skip_at: 1))
+    }
+
+    for words in [
+      "FREED by", "fails to free", "fails 0/3", "fails 1/3", "fails 2/3", "fails 3/3",
+      "too far away",
+    ] {
+      expect told.contains(words)
+    }
+  })
+}
+
 test "a seeker reads what really happened, and nothing more" (seed: Int, searches: Searches)
     with scenarios {
   with_game(() => { _ = retold(seed, narrator.seek(seed, searches)) })

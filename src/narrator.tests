@@ -17,6 +17,7 @@ pub type Story {
   contest: Contest,
   player: Child? = none,
   totals: [Int; 7] = [0; 7],
+  traitors: Map<Child, List<Child>> = Map(),  // At each child's latest catch.
   turn: Int = 0,
 }
 
@@ -27,8 +28,10 @@ pub fn watch(seed: Int, skip_at: Int) -> Story {
   story
 }
 
-// A player steps as a computer child with that temper would, or just runs if the way is open.
-pub type Tactic = plays(Temper) | runs(Heading)
+// A player steps as a computer child with that temper would, or just runs if the way is open. One
+// who helps tries to free any child who's beside them, whatever the odds, and otherwise plays it
+// safe.
+pub type Tactic = plays(Temper) | runs(Heading) | helps
 pub type Tactics = List<Tactic> where it.size > 0
 
 // The player goes round and round the tactics, one for each turn.
@@ -51,12 +54,12 @@ fn Story.hunt(edit self, seed: Int, skip_at: Int, tactics: [Tactic]) {
       @contest.scurry(@player)
     }
 
-    (fates, earned) = @look(plan.facing, before_steps)
+    news = @look(plan.facing, before_steps)
     seeker.notice(glimpse_without_the_unseen(plan, @hiders()))
 
     is_watching = not has_skipped and @free().all(hider => @player != hider.child)
     if is_watching or @is_over() { @draw_view(@hiders()) }
-    @report_look(fates, earned)
+    @report_look(news)
     if is_watching and not @is_over() {
       has_skipped = @turn >= skip_at
       @answer(
@@ -72,7 +75,7 @@ fn Story.hunt(edit self, seed: Int, skip_at: Int, tactics: [Tactic]) {
 // The narrator's seeker lives on a plain where the unseen children don't exist, so it can't cheat.
 // If the game's seeker made any use of them, the two would part ways.
 fn glimpse_without_the_unseen(seeker: Pose, hiders: [Hider]) -> Glimpse {
-  seen = hiders.filter(hider => referee.fate(seeker, [], hiders, hider) is :caught(_))
+  seen = hiders.filter(hider => referee.is_seen(seeker, hiders, hider))
   Round.new(seeker, seen).glimpse()
 }
 
@@ -119,9 +122,13 @@ fn Story.search(edit self, search: Search) {
 
   before_steps = @hiders()
   @contest.scurry(none)
-  (fates, _) = @look(@next_looks()[Int(search.swivel)].facing, before_steps)
+  news = @look(@next_looks()[Int(search.swivel)].facing, before_steps)
   @say("You look {@pose().facing}.")
-  for child, fate in fates { @say("  {child.title}".pad_end(8) + in_words(fate)) }
+  for child in Child.all {
+    row = "  {child.title}".pad_end(8)
+    if news.fates.get(child) is some(fate) { @say(row + in_words(fate)) }
+    if news.rescuers.has(child) { @say(row + "FREED") }
+  }
 }
 
 fn Story.pose(self) -> Pose { @contest.round.seeker }
@@ -177,6 +184,14 @@ fn Story.draw_choices(edit self, player: Hider, before_steps: [Hider]) {
   }
 
   @draw(looks, @hiders(), player.child, notes + [""])
+  for captive in @hiders().filter(other => referee.can_try_to_free(player, other)) {
+    spoiled = looks.count(look => referee.spoils_rescue(look, @hiders(), player, captive))
+    @say("free {captive.child.title} +{@reward(player.child, captive.child)} fails {spoiled}/3")
+  }
+}
+
+fn Story.reward(self, rescuer: Child, captive: Child) -> Int {
+  if @traitors[captive].has(rescuer) { 0 } else { 5 }
 }
 
 // What the referee would find at each of the next looks, if the player stood there.
@@ -218,7 +233,7 @@ fn Story.step_refusal(self, player: Hider, way: Way) -> Text? {
   "{other.child.title} is standing there."
 }
 
-// The player first tries every step that should be refused.
+// The player first tries every step and every rescue that should be refused.
 fn Story.step(edit self, player: Hider, tactic: Tactic) {
   question = "Your step, {player.child.title}? (n, ne, e, se, s, sw, w, nw or stay)"
   for way in ways {
@@ -227,9 +242,21 @@ fn Story.step(edit self, player: Hider, tactic: Tactic) {
     @say(refusal)
   }
 
+  for other in @hiders().filter(other => not referee.can_try_to_free(player, other)) {
+    @answer(question, "free {other.child}")
+    @say("{other.child.title} {if other.is_caught { "is too far away" } else { "isn't caught" }}.")
+  }
+
+  if tactic is :helps
+      and @hiders().first_where(other => referee.can_try_to_free(player, other)) is some(captive) {
+    @answer(question, "free {captive.child}")
+    return @contest.try_to_free(captive.child)
+  }
+
   var rng = random.new(@turn)
   to = match tactic {
     :plays(temper) => choose_step(@contest.round, Int(player.child), temper, edit rng)
+    :helps => choose_step(@contest.round, Int(player.child), :timid, edit rng)
     :runs(heading) => {
       way = ways[Int(heading)]
       if way.from(player.spot) is some(spot) and @step_refusal(player, way) is none {
@@ -244,8 +271,14 @@ fn Story.step(edit self, player: Hider, tactic: Tactic) {
   @contest.step(to)
 }
 
-// Returns the fates of those who were free, and the points that each child earns.
-fn Story.look(edit self, facing: Heading, before_steps: [Hider]) -> (Map<Child, Fate>, [Int; 7]) {
+data News {
+  fates: Map<Child, Fate>,  // Of those who were free.
+  earned: [Int; 7],
+  rescuers: Map<Child, List<Child>>,  // Of those who are freed.
+  failures: List<Text>,
+}
+
+fn Story.look(edit self, facing: Heading, before_steps: [Hider]) -> News {
   pose = Pose { ..@pose(), facing }
   var fates = Map<Child, Fate>(), earned = [0; 7]
   for hider in @free() {
@@ -256,15 +289,40 @@ fn Story.look(edit self, facing: Heading, before_steps: [Hider]) -> (Map<Child, 
         earned[Int(hider.child)] += 2 * creeping(pose.spot, hider.spot)
         for cover in covers { earned[Int(cover)] += 1 }
       }
-      :caught(traitors) => for traitor in traitors { earned[Int(traitor)] += 10 }
+      :caught(traitors) => {
+        for traitor in traitors { earned[Int(traitor)] += 10 }
+        @traitors[hider.child] = traitors
+      }
     }
 
     fates[hider.child] = fate
   }
 
+  var rescuers = Map<Child, List<Child>>(), failures = List<Text>()
+  for attempt in @contest.round.attempts.sorted_by(attempt => attempt.rescuer) {
+    (rescuer, captive) = (@hiders()[attempt.rescuer], @hiders()[attempt.captive])
+    expect referee.can_try_to_free(rescuer, captive) and rescuer == before_steps[attempt.rescuer]
+    if referee.spoils_rescue(pose, @hiders(), rescuer, captive) {
+      failures.push("{rescuer.child.title} fails to free {captive.child.title}.")
+    } else {
+      rescuers.get_or_insert(captive.child, []).push(rescuer.child)
+      earned[Int(rescuer.child)] += @reward(rescuer.child, captive.child)
+    }
+  }
+
   for at, points in earned { @totals[at] += points }
+  after = @hiders().map(hider => Hider {
+    ..hider,
+    is_caught: if hider.is_caught {
+      not rescuers.has(hider.child)
+    } else {
+      fates[hider.child] is :caught(_)
+    },
+  })
+
   _ = @contest.look(facing)
-  (fates, earned)
+  expect @hiders() == after
+  News { fates, earned, rescuers, failures }
 }
 
 // A point for each of the five squares around the seeker that the spot is in.
@@ -274,13 +332,16 @@ fn creeping(eye: Spot, spot: Spot) -> Int {
   })
 }
 
-fn Story.report_look(edit self, fates: Map<Child, Fate>, earned: [Int; 7]) {
+fn Story.report_look(edit self, news: News) {
   @say("The seeker looks {@pose().facing}.")
   for at, child in Child.all {
-    gain = if earned[at] > 0 { "(+{earned[at]})" } else { "" }
-    fate = fates.get(child).map(fate => in_words(fate)) else "(standing still)"
+    gain = if news.earned[at] > 0 { "(+{news.earned[at]})" } else { "" }
+    freed = news.rescuers.get(child).map(rescuers => "FREED by {listed(rescuers)}")
+    fate = news.fates.get(child).map(fate => in_words(fate)) else freed else "(standing still)"
     @say("{@score(child)} {gain.pad_end(6)} {fate}")
   }
+
+  for line in news.failures { @say(line) }
 }
 
 fn Story.score(self, child: Child) -> Text {

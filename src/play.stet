@@ -1,8 +1,8 @@
 // The conversation with the player.
 import io
-import ./advice { describe_steps }
+import ./advice { describe_rescues, describe_steps }
 import ./children { Child }
-import ./commands { Role, parse_role, parse_search, parse_stride }
+import ./commands { Role, parse_rescue, parse_role, parse_search, parse_stride }
 import ./contest { Contest, computer_seeker }
 import ./drawing { Picture, overview, seeker_view }
 import ./reports {
@@ -41,8 +41,8 @@ fn seek(seed: Int, edit input: io.Reader) {
     plan = ask_search(contest.round, edit input)
     contest.walk(plan.spot) catch _ { panic("the walk was checked when it was typed") }
     contest.scurry(none)
-    verdicts = contest.look(plan.facing) catch _ { panic("the look was checked when it was typed") }
-    Console.print(describe_look_to_seeker(plan.facing, verdicts))
+    found = contest.look(plan.facing) catch _ { panic("the look was checked when it was typed") }
+    Console.print(describe_look_to_seeker(plan.facing, found))
   }
 
   Console.print("\nHere's where everyone ended up.")
@@ -103,7 +103,7 @@ fn hide_or_watch(seed: Int, player: Child?, edit input: io.Reader) {
       contest.scurry(player)
     }
 
-    verdicts = contest.look(plan.facing) catch _ { panic("the computer seeker's look is allowed") }
+    found = contest.look(plan.facing) catch _ { panic("the computer seeker's look is allowed") }
     seeker.notice(contest.round.glimpse())
 
     // A player who's still hiding gets the map with their next step.
@@ -113,7 +113,7 @@ fn hide_or_watch(seed: Int, player: Child?, edit input: io.Reader) {
       show(Picture { ..overview(contest.round.seeker, contest.round.hiders), player })
     }
 
-    Console.print(describe_look(contest, verdicts, player))
+    Console.print(describe_look(contest, found, player))
     if not (is_over or is_hiding or is_skipping) { is_skipping = ask_to_skip(edit input) }
   }
 
@@ -157,9 +157,19 @@ fn ask_step(edit contest: Contest, at: Size, edit input: io.Reader) {
   Console.print("The next look will be {describe_looks(contest.round.seeker)}.")
   advice = describe_steps(contest.round, at)
   Console.print(picture.beside(["If nobody else moves:"] + advice + [""] + map_key(picture)))
+  for line in describe_rescues(contest.round, at) { Console.print(line) }
 
   loop {
     words = ask("Your step, {hider.child.title}? (n, ne, e, se, s, sw, w, nw or stay)", edit input)
+    if parse_rescue(words) is some(captive) {
+      contest.try_to_free(captive) catch refusal {
+        Console.print(describe_refusal(refusal))
+        continue
+      }
+
+      return
+    }
+
     stride = parse_stride(words) else {
       Console.print("That isn't a step.")
       continue

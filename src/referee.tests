@@ -41,6 +41,19 @@ pub fn fate(seeker: Pose, before_steps: [Hider], hiders: [Hider], hider: Hider) 
   if now.is_empty() { :caught(before) } else { :hidden(now) }
 }
 
+pub fn is_seen(seeker: Pose, hiders: [Hider], hider: Hider) -> Bool {
+  fate(seeker, [], hiders, hider) is :caught(_)
+}
+
+pub fn can_try_to_free(rescuer: Hider, captive: Hider) -> Bool {
+  (x, y) = (captive.spot.east - rescuer.spot.east, captive.spot.north - rescuer.spot.north)
+  not rescuer.is_caught and captive.is_caught and x * x + y * y <= 2
+}
+
+pub fn spoils_rescue(seeker: Pose, hiders: [Hider], rescuer: Hider, captive: Hider) -> Bool {
+  [rescuer, captive].any(hider => is_seen(seeker, hiders, hider))
+}
+
 // The map as it should be drawn, with the cover that `measure` would have.
 pub fn map(
   eye: Spot,

@@ -3,9 +3,9 @@ import ./children { Child }
 import ./contest { Contest }
 import ./plain { Heading, Spot }
 import ./round { Refusal, last_turn, looks }
-import ./scores { points_from }
+import ./scores { points_at_look }
 import ./sight { Pose }
-import ./verdicts { Fate, Verdict }
+import ./verdicts { Fate, Findings }
 
 // Joins words as in "a, b and c".
 pub fn in_prose(words: [Str], conjunction: Str) -> Text {
@@ -45,25 +45,46 @@ fn describe(fate: Fate) -> Text {
   }
 }
 
-// A line for each hider, with the points that they've just earned and their total.
-pub fn describe_look(contest: Contest, verdicts: [Verdict], player: Child?) -> Text {
+// Returns none for a child who was caught before this look.
+fn describe_fate(found: Findings, child: Child) -> Text? {
+  describe(try found.verdicts.first_where(verdict => verdict.child == child)?.fate)
+}
+
+// A line for each hider, with the points that they've just earned and their total, and then one for
+// each rescue that failed.
+pub fn describe_look(contest: Contest, found: Findings, player: Child?) -> Text {
   var lines: List<Text> = ["The seeker looks {contest.round.seeker.facing}."]
   for child in Child.all {
-    fate =
-      verdicts.first_where(verdict => verdict.child == child).map(verdict => describe(verdict.fate))
-    earned = verdicts.sum(verdict => points_from(verdict, child))
+    rescuers = found.rescuers(child)
+    fate = if rescuers.is_empty() {
+      describe_fate(found, child)
+    } else {
+      "FREED by {names(rescuers)}"
+    }
+
+    earned = points_at_look(found, child)
     gain = if earned == 0 { "" } else { "(+{earned})" }
     lines.push(
       "{score_line(contest, child, player)} {gain.pad_end(6)} {fate else "(standing still)"}"
     )
   }
 
+  for rescue in found.rescues {
+    if not rescue.has_worked {
+      lines.push("{rescue.rescuer.title} fails to free {rescue.captive.title}.")
+    }
+  }
+
   lines.join("\n")
 }
 
-// This leaves out the points, which would tell the seeker how close each hider is.
-pub fn describe_look_to_seeker(facing: Heading, verdicts: [Verdict]) -> Text {
-  lines = verdicts.map(verdict => "  {verdict.child.title.pad_end(5)} {describe(verdict.fate)}")
+// This leaves out the points and who tried a rescue, which would give a hider's place away.
+pub fn describe_look_to_seeker(facing: Heading, found: Findings) -> Text {
+  lines = Child.all.filter_map(child => {
+    fate = if found.rescuers(child).is_empty() { try describe_fate(found, child) } else { "FREED" }
+    "  {child.title.pad_end(5)} {fate}"
+  })
+
   "You look {facing}.\n{lines.join("\n")}"
 }
 

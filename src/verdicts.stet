@@ -14,6 +14,19 @@ pub data Rescue { rescuer: Child, captive: Child, has_worked: Bool, is_by_traito
 // A verdict on each hider who was still free, and a rescue for each who tried one, smallest first.
 pub data Findings { verdicts: List<Verdict>, rescues: List<Rescue> = [] }
 
+// Those who freed `captive` at this look, smallest first.
+pub fn Findings.rescuers(self, captive: Child) -> List<Child> {
+  claim every child: Child {
+    result.has(child) == any rescue in @rescues {
+      rescue.rescuer == child and rescue.captive == captive and rescue.has_worked
+    }
+  }
+
+  @rescues
+    .filter(rescue => rescue.captive == captive and rescue.has_worked)
+    .map(rescue => rescue.rescuer)
+}
+
 // Everyone who blocks the line from `eye` to `target`, whether or not they've been caught.
 pub fn covers(eye: Spot, hiders: [Hider], target: Figure) -> List<Child> {
   claim every child: Child { result.has(child) == is_cover(child, eye, hiders, target) }

@@ -1,7 +1,7 @@
 // A round with its scores and its computer players. It uses no ports, and a seed repeats it.
 import random
 import ./children { Child, Hider }
-import ./hiding { Temper, choose_step }
+import ./hiding { Temper, choose_move }
 import ./plain { Heading, Spot, middle }
 import ./round { Round }
 import ./scores { Scores }
@@ -46,11 +46,15 @@ pub fn Contest.walk(edit self, to: Spot) { @round.walk(to) }
 pub fn Contest.step(edit self, to: Spot) { @round.step(to) }
 pub fn Contest.try_to_free(edit self, captive: Child) { @round.try_to_free(Int(captive)) }
 
-// Has the computer step for each hider in turn, until it's time to look or it's `player`'s go.
+// Has the computer move for each hider in turn, until it's time to look or it's `player`'s go.
 pub fn Contest.scurry(edit self, player: Child?) {
   while @round.stage is :step(at) and player != @round.hiders[at].child {
-    @round.step(choose_step(@round, at, @tempers[at], edit @rng)) catch _ {
-      panic("a computer hider only chooses a step that's allowed")
+    move = choose_move(@round, at, @tempers[at], edit @rng)
+    match move {
+      :step(to) => @step(to)
+      :free(captive) => @try_to_free(captive)
+    } catch _ {
+      panic("a computer hider only chooses a move that's allowed")
     }
   }
 }

@@ -12,6 +12,7 @@ fn Contest.play_turn(edit self, plan: Pose) {
   before_steps = copy @round.hiders
   @scurry(none)
   lineup = copy @round.hiders
+  attempts = copy @round.attempts
   found = @look(plan.facing)
 
   expect found.verdicts.map(verdict => (verdict.child, verdict.fate))
@@ -19,9 +20,16 @@ fn Contest.play_turn(edit self, plan: Pose) {
       .filter(hider => not hider.is_caught)
       .map(hider => (hider.child, referee.fate(plan, before_steps, lineup, hider)))
   for at, hider in @round.hiders {
-    if start[at].is_caught { expect hider == start[at] }
+    if start[at].is_caught { expect hider.spot == start[at].spot }
     is_seen = referee.fate(plan, before_steps, lineup, hider) is :caught(_)
-    expect hider.is_caught == (start[at].is_caught or is_seen)
+    is_freed = attempts.any(attempt => {
+      rescuer = lineup[attempt.rescuer]
+      attempt.captive == at
+        and referee.can_try_to_free(rescuer, lineup[at])
+        and not referee.spoils_rescue(plan, lineup, rescuer, lineup[at])
+    })
+
+    expect hider.is_caught == ((start[at].is_caught and not is_freed) or is_seen)
     expect @round.glimpse().seen.has(hider) == is_seen
   }
 }

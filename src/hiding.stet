@@ -3,18 +3,31 @@
 import random
 import ./children { Child, Hider }
 import ./plain { Spot }
-import ./round { Round, hider_paces, last_turn, looks }
-import ./scores { betrayal_points, creeping_points, shelter_points }
+import ./round { Attempt, Round, hider_paces, last_turn, looks }
+import ./scores { betrayal_points, creeping_points, reward, shelter_points }
 import ./sight { Figure, Pose, hides }
 import ./verdicts { is_covered }
 
 // `fear` is how many points a child would give to stay free for each turn that's left, and `spite`
-// is how much a betrayal's points are worth to them.
-pub table Temper | fear: F64 | spite: F64 {
-  timid          | 8.0       | 0.0
-  loyal          | 4.0       | -1.0
-  bold           | 1.5       | 0.5
-  sly            | 4.0       | 2.0
+// is how much a betrayal's points are worth to them. `devotion` is how many points they'd give to
+// see another child freed, and they don't bother with a rescue unless `odds` of the looks allow it.
+pub table Temper | fear: F64 | spite: F64 | devotion: F64 | odds: Int {
+  timid          | 8.0       | 0.0        | 0.0           | 3
+  loyal          | 4.0       | -1.0       | 40.0          | 1
+  bold           | 1.5       | 0.5        | 0.0           | 3
+  sly            | 4.0       | 2.0        | 0.0           | 3
+}
+
+pub type Move = step(Spot) | free(Child)
+
+// A hider who stays put tries a rescue too, if there's one that's worth their while.
+pub fn choose_move(round: Round, at: Size, temper: Temper, edit rng: random.Rng) -> Move {
+  to = choose_step(round, at, temper, edit rng)
+  if to == round.hiders[at].spot and best_rescue(round, at, temper) is some((attempt, _)) {
+    return :free(round.hiders[attempt.captive].child)
+  }
+
+  :step(to)
 }
 
 // Chooses a step for the hider at position `at`.
@@ -46,6 +59,29 @@ fn step_worth(round: Round, at: Size, to: Spot, temper: Temper) -> F64 {
   points
     + (hidden + 1.0 - watched) * freedom
     + worth_as_cover(round.seeker, hider, to, others, temper)
+    + worth_as_rescuer(round, at, to, temper)
+}
+
+// Staying put allows a rescue now, and being near a caught child may allow one soon.
+fn worth_as_rescuer(round: Round, at: Size, to: Spot, temper: Temper) -> F64 {
+  rescue = if to == round.hiders[at].spot { best_rescue(round, at, temper) } else { none }
+  nearest =
+    round.hiders.filter(other => other.is_caught).map(other => other.spot.paces_to(to)).min()
+  (rescue?.1 else 0.0) + (nearest.map(paces => temper.devotion / F64(1 + paces)) else 0.0)
+}
+
+// The best of the rescues that have good enough odds, and what it's worth.
+fn best_rescue(round: Round, at: Size, temper: Temper) -> (Attempt, F64)? {
+  open = looks(round.seeker)
+  hopeful = round.open_rescues(at).filter_map(attempt => {
+    outcomes = open.map(look => round.judge_rescue(look, attempt))
+    working = outcomes.filter(rescue => rescue.has_worked)
+    if working.size < temper.odds { return none }
+    prize = F64(reward(outcomes[0])) + temper.devotion
+    (attempt, prize * F64(working.size) / F64(open.size))
+  })
+
+  hopeful.max_by(rescue => rescue.1)
 }
 
 // The share of the looks open to the seeker that would have `spot` in view.

@@ -30,3 +30,27 @@ test "a sly child sidesteps, and a loyal one stands by the child behind" {
   (temper, is_cover) = each((Temper.sly, false), (Temper.loyal, true))
   expect hides(plain.middle, Child.gus.at(chosen(line, 1, temper)), line[0].figure()) == is_cover
 }
+
+// Ada's move, as she goes first.
+fn first_move(take hiders: List<Hider>, temper: Temper) -> Move {
+  var round = scene(hiders), rng = random.new(each(1..4))
+  round.walk(round.seeker.spot)
+  choose_move(round, 0, temper, edit rng)
+}
+
+test "any child frees one who's beside them, if no look can spoil it" {
+  expect first_move([free(:ada, 0, -1), statue(:gus, 0, -2)], each(Temper.all)) == :free(:gus)
+}
+
+test "only a loyal child tries a rescue that a look may spoil, and nobody a hopeless one" {
+  temper = each(Temper.all)
+  move = first_move([free(:ada, 1, -1), statue(:gus, 1, 0)], temper)
+  expect (move == :free(:gus)) == (temper == :loyal)
+  expect first_move([free(:ada, 0, 3), statue(:gus, 0, 2)], temper) is :step(_)
+}
+
+test "a loyal child gives up creeping to reach a caught one" {
+  hiders = [statue(:ada, 0, -5), free(:gus, 0, -3)]
+  expect chosen(hiders, 1, :loyal).north == -4
+  expect chosen(hiders, 1, each(:timid, :bold, :sly)).north == -2
+}

@@ -17,7 +17,7 @@ test "a seed repeats a round, and each turn says who was hidden by whom" with sc
     game = transcript("watch\nskip\n")
     expect game == transcript("watch\nskip\n")
     expect game.contains("  Ada (sly)     21 (+4)   hidden by Elsa and Finn\n")
-    expect game.ends_with("It's suppertime, with 5 of 7 caught. Dev wins!\n")
+    expect game.ends_with("Everyone is caught by turn 17. The seeker wins!\n")
   })
 }
 
@@ -83,9 +83,9 @@ test "the seeker wins by catching everyone" with scenarios {
 
 test "once everyone is caught, the map doesn't have Ada as her own cover" with scenarios {
   with_game(() => {
-    expect transcript("watch\nskip\n", seed: 14).contains("""
-      | . . . . . f . g b d . a c . . . . . . |
-      | . . . . # # . # # # . . # # . . . . . |
+    expect transcript("watch\nskip\n", seed: 42).contains("""
+      |           . . a . . . . . . . . . . . |
+      |           g f . . . . . . . . . . . . |
       """)
   })
 }
@@ -125,10 +125,10 @@ test "a watcher reads what really happened, and the seeker moves as if the unsee
 
 test "each kind of ending is told truly" with scenarios {
   (seed, ending) = each(
-    (4, "Dev wins!"),
-    (1377, "Dev, Finn and Gus share the win!"),
+    (1, "It's suppertime, with 5 of 7 caught. Ben wins!"),
+    (1736, "Ada, Dev and Gus share the win!"),
     (8, "by turn 6. The seeker wins!"),
-    (14, "by turn 20. The seeker wins!"),
+    (2, "by turn 20. The seeker wins!"),
   )
   with_game(() => {
     expect retold(seed, narrator.watch(seed, skip_at: 20)).ends_with("{ending}\n")
@@ -177,7 +177,7 @@ test "a rescuer is told truly of their chances, and of how each try went" with s
   with_game(() => {
     var told = ""
     for player in Child.all {
-      told += retold(6, narrator.hide(6, player, [:helps], skip_at: 1))
+      told += retold(7, narrator.hide(7, player, [:helps], skip_at: 1))
     }
 
     for words in [
@@ -194,7 +194,8 @@ test "a seeker reads what really happened, and nothing more" (seed: Int, searche
   with_game(() => { _ = retold(seed, narrator.seek(seed, searches)) })
 }
 
-test "a seeker is stopped by the edge and by a caught child" with scenarios {
+test "a seeker is stopped by the edge and by a caught child, and hears who is freed"
+    with scenarios {
   with_game(() => {
     var told = ""
     for seed in 1..=6 {
@@ -202,5 +203,6 @@ test "a seeker is stopped by the edge and by a caught child" with scenarios {
     }
 
     expect told.contains("That's off the plain.") and told.contains("is standing there.")
+    expect told.contains(" FREED\n")
   })
 }

@@ -3,7 +3,7 @@
 import random
 import ./children { Child, Hider }
 import ./contest { Contest, computer_seeker }
-import ./hiding { Temper, choose_step }
+import ./hiding { Temper, choose_move, choose_step }
 import ./plain { Heading, Spot }
 import ./referee
 import ./round { Glimpse, Round }
@@ -249,13 +249,15 @@ fn Story.step(edit self, player: Hider, tactic: Tactic) {
 
   if tactic is :helps
       and @hiders().first_where(other => referee.can_try_to_free(player, other)) is some(captive) {
-    @answer(question, "free {captive.child}")
-    return @contest.try_to_free(captive.child)
+    return @try_to_free(question, captive.child)
   }
 
   var rng = random.new(@turn)
   to = match tactic {
-    :plays(temper) => choose_step(@contest.round, Int(player.child), temper, edit rng)
+    :plays(temper) => match choose_move(@contest.round, Int(player.child), temper, edit rng) {
+      :step(spot) => spot
+      :free(captive) => return @try_to_free(question, captive)
+    }
     :helps => choose_step(@contest.round, Int(player.child), :timid, edit rng)
     :runs(heading) => {
       way = ways[Int(heading)]
@@ -269,6 +271,11 @@ fn Story.step(edit self, player: Hider, tactic: Tactic) {
 
   @answer(question, way_between(player.spot, to).word)
   @contest.step(to)
+}
+
+fn Story.try_to_free(edit self, question: Str, captive: Child) {
+  @answer(question, "free {captive}")
+  @contest.try_to_free(captive)
 }
 
 data News {

@@ -35,6 +35,20 @@ test "a hider steps until they're caught, and then watches" with scenarios {
   })
 }
 
+test "being freed ends a skip, and it's offered again at the next catch" with scenarios {
+  with_game(() => {
+    game = transcript("dev\n" + "stay\n".repeat(5) + "skip\nstay\nstay\n", seed: 1)
+    turns = game.split_text("\nTurn ").list()
+    expect turns[5].contains("type skip") and turns[9].contains("FREED by Elsa")
+    for turn in turns[6..10] {
+      expect not turn.contains("+---") and not turn.contains("type skip")
+    }
+
+    expect turns[10].contains("[D]") and turns[10].contains("Your step, Dev?")
+    expect turns[11].contains("[d]") and turns[11].contains("type skip")
+  })
+}
+
 test "a mistake costs no turn" with scenarios {
   with_game(() => {
     game = transcript("nobody\n  DEV \nup\n\nn n\nhelp\n")

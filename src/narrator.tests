@@ -57,6 +57,7 @@ fn Story.hunt(edit self, seed: Int, skip_at: Int, tactics: [Tactic]) {
     news = @look(plan.facing, before_steps)
     seeker.notice(glimpse_without_the_unseen(plan, @hiders()))
 
+    if @player is some(child) and news.rescuers.has(child) { has_skipped = false }
     is_watching = not has_skipped and @free().all(hider => @player != hider.child)
     if is_watching or @is_over() { @draw_view(@hiders()) }
     @report_look(news)

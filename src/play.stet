@@ -106,8 +106,9 @@ fn hide_or_watch(seed: Int, player: Child?, edit input: io.Reader) {
     found = contest.look(plan.facing) catch _ { panic("the computer seeker's look is allowed") }
     seeker.notice(contest.round.glimpse())
 
-    // A player who's still hiding gets the map with their next step.
+    // A player who's still hiding, or has just been freed, gets the map with their next step.
     is_hiding = contest.round.hiders.any(hider => player == hider.child and not hider.is_caught)
+    if is_hiding { is_skipping = false }
     is_over = contest.round.stage is :over
     if is_over or not (is_hiding or is_skipping) {
       show(Picture { ..overview(contest.round.seeker, contest.round.hiders), player })

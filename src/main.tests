@@ -57,6 +57,23 @@ test "a mistake costs no turn" with scenarios {
   })
 }
 
+test "the help explains rescues and the advice, in 80 columns" with scenarios {
+  with_game(() => {
+    (_, some(help)) = transcript("help\n").cut_text("or watch.") else panic("no role is asked for")
+    for line in help.lines() { expect line.size <= 80 }
+    for words in [
+      "typing free",
+      "5 for freeing",
+      "caught are still cover",
+      `"behind`,
+      `"exposes`,
+      `"-"`,
+    ] {
+      expect help.contains(words)
+    }
+  })
+}
+
 test "quitting and running out of input both end the game" with scenarios {
   with_game(() => {
     expect transcript(each("", "quit\n", "ada\n", "ada\nquit\nstay\n"))

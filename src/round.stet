@@ -1,6 +1,8 @@
 // The rules of a round. In each turn the seeker walks with eyes shut, the free hiders step one at
 // a time from the smallest up, and then the seeker turns and looks. In place of a step, a hider may
 // try to free a caught child, and the look decides whether that works.
+part proofs/round
+
 import ./children { Child, Hider }
 import ./plain { Heading, Spot }
 import ./sight { Pose }
@@ -102,6 +104,20 @@ spec fn is_rescued(look: Pose, hiders: [Hider], attempts: [Attempt], at: Int) ->
 spec fn goes_unseen(look: Pose, hiders: [Hider], attempt: Attempt) -> Bool {
   every at, hider in hiders {
     if at == attempt.rescuer or at == attempt.captive { not is_in_plain_sight(look, hiders, hider) }
+  }
+}
+
+spec fn are_free_together(hiders: [Hider], one: Child, other: Child) -> Bool {
+  any first in hiders {
+    first.child == one and not first.is_caught and any second in hiders {
+      second.child == other and not second.is_caught and is_within_a_pace(first.spot, second.spot)
+    }
+  }
+}
+
+spec fn has_nobody_free_in_sight(seeker: Pose, hiders: [Hider]) -> Bool {
+  every hider in hiders {
+    hider.is_caught or not is_in_plain_sight(seeker, hiders, hider)
   }
 }
 
@@ -214,8 +230,21 @@ pub fn Round.step(edit self, to: Spot) {
 
 // The rescues that the hider at position `at` could try, from the smallest caught child up.
 pub fn Round.open_rescues(self, at: Size) -> List<Attempt> {
+  require at < @hiders.size and not @hiders[at].is_caught
+
+  claim every attempt: Attempt {
+    result.has(attempt) == (attempt.rescuer == at and is_within_reach(@hiders, attempt))
+  }
+
   var open = List<Attempt>()
   for captive in 0..@hiders.size {
+    invariant every attempt: Attempt {
+      open.has(attempt)
+        == (attempt.rescuer == at
+          and attempt.captive < captive
+          and is_within_reach(@hiders, attempt))
+    }
+
     if @rescue_refusal(at, captive) is none { open.push(Attempt { rescuer: at, captive }) }
   }
 
@@ -331,6 +360,16 @@ pub fn Round.look(edit self, facing: Heading) -> Findings {
       and @catches == old @catches + result.verdicts.filter(verdict => verdict.fate is :caught(_))
   }
 
+  // A rescue that's said to have worked has left both children free, and side by side.
+  claim if succeeds {
+    every rescue in result.rescues {
+      if rescue.has_worked { are_free_together(@hiders, rescue.rescuer, rescue.captive) }
+    }
+  }
+
+  // Nobody is freed before the seeker's eyes.
+  claim if succeeds { has_nobody_free_in_sight(@seeker, @hiders) }
+
   if not can_swivel(@seeker.facing, facing) { fail Refusal.turns_too_far }
   look = Pose { ..@seeker, facing }
   verdicts = @hiders
@@ -371,4 +410,23 @@ pub fn Round.glimpse(self) -> Glimpse {
   }
 
   Glimpse { pose: @seeker, seen: @hiders.filter(hider => is_seen(@seeker, @hiders, hider)) }
+}
+
+// After a look, the glimpse depends only on where everyone stands, and not on who's been freed.
+pub proof fn a_glimpse_shows_no_rescue(one: Round, other: Round) {
+  require one.seeker == other.seeker and one.hiders.size == other.hiders.size
+  require every at, hider in one.hiders {
+    hider.child == other.hiders[at].child and hider.spot == other.hiders[at].spot
+  }
+
+  require has_nobody_free_in_sight(one.seeker, one.hiders)
+  require has_nobody_free_in_sight(other.seeker, other.hiders)
+
+  claim one.glimpse() == other.glimpse()
+
+  prove every at, hider in one.hiders {
+    is_seen(one.seeker, one.hiders, hider) == is_seen(other.seeker, other.hiders, other.hiders[at])
+  }
+
+  same_are_seen(one, other, one.hiders.size)
 }

@@ -120,3 +120,34 @@ test "an unseen rescue changes nothing, and it searches on when it remembers cat
   while round.stage is not :over { _ = seeker.play_turn(edit round) }
   expect round.hiders.all(hider => hider.is_caught) and round.turn <= 8
 }
+
+// If it lost track of one, it could walk into them, which would stop the game.
+test "it knows where every caught child is, however the hiders wander and rescue" (seed: Int) {
+  var rng = random.new(seed)
+  starts = rng.sample(plain.middle.within(2).filter(place => place != plain.middle), 7)
+  var round = scene(Child.all.map(child => Hider { child, spot: starts[Int(child)] }))
+  var seeker = seeker_after(Child.all, [], seed)
+  while round.stage is not :over {
+    plan = seeker.plan()
+    round.walk(plan.spot)
+    while round.stage is :step(at) {
+      if rng.below(3) > 0 and rng.choice(round.open_rescues(at)) is some(attempt) {
+        round.try_to_free(attempt.captive)
+        continue
+      }
+
+      open = round.hiders[at].spot.within(1).filter(to => round.step_refusal(at, to) is none)
+      round.step(rng.choice(open) else panic("a hider can always stay"))
+    }
+
+    _ = round.look(plan.facing)
+    seeker.notice(round.glimpse())
+    for at, hider in round.hiders {
+      if hider.is_caught { expect seeker.hunches[at].last_seen == hider.spot }
+    }
+
+    for hunch in seeker.hunches {
+      expect (hunch.chances.sum() + hunch.still_caught - 1.0).abs() < 1e-9
+    }
+  }
+}

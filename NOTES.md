@@ -39,7 +39,8 @@ None.
   tries are listed by rescuer, and the rescues under a map by caught child, smallest first.
 - The advice shows a rescue as +0 to one who betrayed that child at their latest catch.
 - The computer seeker hunts a child whom it finds missing, and keeps searching when it remembers
-  catching all seven.
+  catching all seven. It stays off the spot where it last saw a child until it's sure that they've
+  gone, since they may only be hidden.
 - A caught hider can win on points, and a tie is shared.
 - The map for a hider's step shows their own cover. Any other map shows the cover for the smallest
   free child, or for Ada once everyone is caught.

@@ -14,7 +14,7 @@ Elsa, Finn and Gus, and only a larger child is cover. In each of 20 turns:
 1. The seeker walks a pace, with eyes shut.
 2. The hiders each step a pace, smallest first, so your cover moves after you.
 3. The seeker looks ahead, or 45° to the left or the right, with a view of about 127°. Anyone in
-   view with no cover is caught, and stands still as cover from then on.
+   view with no cover is caught, and stands still as cover until they're freed.
 
 A step is `n`, `ne`, `e`, `se`, `s`, `sw`, `w`, `nw` or `stay`. The seeker may add a look, as in
 `sw left`, `stay right` or `e ne`. `help` and `quit` work at any prompt. After each look the game
@@ -25,10 +25,33 @@ says who was hidden by whom, and who was betrayed.
 | 5 down to 1 | staying free 1 to 5 paces from the seeker, doubled if they're in view but hidden |
 | 1 | each child they hide, even after they're caught themselves |
 | 10 | each child who's caught, and whom they'd have hidden by standing still |
+| 5 | freeing a child, unless they betrayed that child at their latest catch |
 
-The seeker wins by catching everyone. Otherwise the top score wins. Sly and bold children will
-sidestep for the points, loyal ones try not to, and timid ones care nothing for those points. All
-four kinds take about the same risks.
+The seeker wins by having all seven caught at once. Otherwise the top score wins. Sly and bold
+children will sidestep for the points, loyal ones try not to, and timid ones care nothing for those
+points.
+
+## Rescues
+In place of a step, a hider can type `free ben`, and stay put. Ben has to be caught and one pace
+away, and can be of any size. The look is judged and scored with Ben still caught, and still cover.
+He's then freed if it had neither of them in plain sight. He keeps his spot and his points, and is
+an ordinary hider from the next turn. That can happen any number of times, and at the 20th look too.
+A freed player is asked for steps again, even after `skip`.
+
+Under a hider's map, "free Ben +5 fails 1/3" gives a rescue's own points, and how many of the three
+looks would spoil it if nobody else moves. Hiders and watchers read who freed whom, and who failed.
+A human seeker only reads "FREED". The computer seeker is told nothing, and has to find a child
+missing.
+
+Computer children rescue too. Loyal ones make for the caught, and try if any look would allow it.
+The others try only when no look would spoil it. test/balance.sh measures 200 watched rounds, with
+seeds 1 to 200:
+
+| Figure | Measured | Wanted |
+|-|-|-|
+| Children freed in a round, on average | 2.95 | at least 2 |
+| Successful rescues per child in a round | loyal 0.74, bold 0.51, timid 0.48, sly 0.44 | most by the loyal |
+| Rounds that the seeker wins | 42 of 200 | at least 20 |
 
 ## What's proved
 - A look catches exactly those who are in view with nobody blocking the line to them. Walking and
@@ -36,12 +59,17 @@ four kinds take about the same risks.
 - A graze always goes to the hider. A line is blocked by a nearer child who's large enough exactly
   when it touches them, and the very edge of the view is outside it.
 - A smaller child never hides a larger one, and two children never hide each other.
-- A caught child stays caught and never moves, and no two children share a spot.
+- A caught child never moves, and no two children share a spot.
+- A caught child is freed exactly when a free child beside them tried in that turn, and the look saw
+  neither of them. A look reports every try, and one that it says worked has left both children
+  free and side by side.
+- A try at a rescue is accepted exactly when the child is caught and one pace away, and it moves
+  nobody.
 - A walk or a step is accepted exactly when it's one pace at most, to a spot where nobody else
   stands, though the seeker may walk onto a free hider, who ducks. Nobody else moves, and no free
   hider's step is skipped.
 - A look is accepted exactly when it turns 45° at most. A move that's refused changes nothing.
-- The round ends after the 20th look or when everyone is caught, and no sooner.
+- The round ends after the 20th look or when everyone is caught at once, and no sooner.
 - Empty ground in view is marked as cover for a child exactly where a larger child on that map
   blocks the line, and as caught cover exactly where a caught one does.
 - A look's verdicts name as cover exactly those who block the line, and as traitors exactly those
@@ -50,6 +78,9 @@ four kinds take about the same risks.
   gives it holds only its own pose and the children in plain sight. In the loop that the game runs,
   it gets one glimpse between each plan and the next, of the round as the latest look left it.
   Nothing else changes it but its own planning, and it walks and looks just as it planned.
+- With everyone in the same places, that glimpse is the same whoever has been freed.
+- A rescue earns 5 on top of the look's other points exactly when it works, and the rescuer didn't
+  betray that child at their latest catch.
 - With the same fate (hidden in view, or out of view), being closer never earns fewer points for
   creeping, and within 5 paces it earns more. Across fates it can earn fewer: hidden at 3 paces
   scores 6, and out of view at 2 scores 4.
@@ -62,17 +93,20 @@ cover only calls that return, so they don't rule out a crash. The loop's proof w
 new argument that told the seeker more, so that's left to the tests.
 
 Some things are checked as the game runs, and a slip there would stop it: that a turn goes walk,
-steps, look; that the children start apart and in order of size; and that the computer seeker only
-asks for moves that are allowed.
+steps, look; that the children start apart and in order of size; and that the computer children only
+ask for moves that are allowed.
 
 ## What's only tested
 - Everything that a player reads in a round. Whole rounds in each role are typed into the real
   program, and compared line for line with a narrator, who works from a referee with a ruler and a
-  protractor. That covers whose cover a map shows, the advice, ducks, refusals, what each thing
-  scores, the final order and the winner.
+  protractor. That covers whose cover a map shows, the advice, ducks, refusals, rescues, what
+  each thing scores, the final order and the winner.
 - That the points shown for a step are the least that it scores for creeping, if the hider stays
   free and nobody else moves, and that the advice fits beside the map in 80 columns.
 - That the computer seeker moves just as one does whose plain holds only the children in sight.
-- How well the computer children play, where they start, and the commands.
+- That it hunts a missing child, searches on when it remembers catching all seven, and never loses
+  track of a caught child.
+- How well the computer children play and rescue, where they start, and the commands.
 
-The wording of the help isn't checked against the rules.
+The help is tested for its width and for mentioning rescues, caught cover and the advice's words.
+Its wording isn't checked against the rules.

@@ -1,7 +1,9 @@
 # Notes
 
 ## Open questions
-None.
+- Should the seeker's call name exactly the children who are free? It could only do that by knowing
+  of rescues that it hasn't seen, which rule 5 forbids. So it names those whom it thinks it still
+  has to catch, and after a rescue, or when a caught child seems to be missing, it can be wrong.
 
 ## Rules that must always hold
 1. I'm caught only when the seeker has a clear sight line to me, inside their view, and then I
@@ -12,7 +14,7 @@ None.
 4. A caught child stands still, and is cover, until they're freed. They're freed exactly when a
    free child beside them tried, and that look saw neither of them.
 5. The computer seeker doesn't cheat: it knows only what it has seen. A rescue that it hasn't seen
-   any sign of changes nothing that it does.
+   any sign of changes nothing that it does or calls.
 6. When the game says that someone hid me, betrayed me or freed me, they really did.
 7. Being closer never earns me fewer points for creeping, if my fate is the same: hidden in view
    both times, or out of view both times. Across fates it can: hidden at 3 paces scores 6, and out
@@ -21,6 +23,11 @@ None.
    accepted, and one that's refused changes nothing.
 9. What I read is true: the maps, the advice, the next looks and the scores. A map marks cover for
    a child only behind a larger one.
+10. The computer seeker makes exactly one call after each look that doesn't end the round. It names
+    at least one child, and fits 80 columns.
+11. A call never names a child who's standing in plain sight, and names every child who has never
+    been caught.
+12. A call is only talk. It changes no walk, step, look or score.
 
 ## Other rules
 - A game is one round, on a plain of 19 by 15 spots that nobody can leave. A diagonal step is one
@@ -41,6 +48,10 @@ None.
 - The computer seeker hunts a child whom it finds missing, and keeps searching when it remembers
   catching all seven. It stays off the spot where it last saw a child until it's sure that they've
   gone, since they may only be hidden.
+- A call names those whom the seeker is hunting. A freed child is left out until it finds them
+  missing, and a caught child who only seems to be missing is named until it sees them again.
+- When the seeker remembers catching all seven and the round goes on, its call names everyone whom
+  that look didn't see.
 - A caught hider can win on points, and a tie is shared.
 - The map for a hider's step shows their own cover. Any other map shows the cover for the smallest
   free child, or for Ada once everyone is caught.

@@ -47,7 +47,7 @@ const whim = 0.3
 
 // Chooses the walk and the look that are likeliest to catch someone, now or soon.
 pub fn Seeker.plan(edit self) -> Pose {
-  (statues, sought) = (@statues(), @sought())
+  (statues, sought) = (@statues(), worth_seeking(@hunches))
   later = @places(foresight).flat_map(eye => prospects(eye, statues, sought))
   var plans = List<(Pose, F64)>()
   for eye in @places(seeker_paces) {
@@ -62,10 +62,17 @@ pub fn Seeker.plan(edit self) -> Pose {
   (plans.max_by(plan => plan.1) else panic("the seeker can always stand still")).0
 }
 
-// If it remembers catching everyone, and the round is still going, then anyone may have been freed.
-fn Seeker.sought(self) -> List<Hunch> {
-  at_large = @hunches.filter(hunch => not hunch.is_statue())
-  if at_large.is_empty() { @hunches } else { at_large }
+// Whom it thinks it still has to catch, once it has noticed this glimpse. That isn't always who's
+// free, since it isn't told of rescues.
+pub fn Seeker.quarry(self, glimpse: Glimpse) -> List<Child> {
+  unseen = @hunches.filter(hunch => not glimpse.seen.any(hider => hider.child == hunch.child))
+  worth_seeking(unseen).map(hunch => hunch.child)
+}
+
+// If it remembers catching them all, and the round is still going, then any may have been freed.
+fn worth_seeking(hunches: [Hunch]) -> List<Hunch> {
+  at_large = hunches.filter(hunch => not hunch.is_statue())
+  if at_large.is_empty() { hunches } else { at_large }
 }
 
 // A child who's been seen counts as caught until they're found missing.

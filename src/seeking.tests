@@ -1,3 +1,4 @@
+import ./referee
 import ./round { Round, last_turn }
 import ./scenes { free, scene, scurry, spot, statue, take_goes }
 
@@ -110,6 +111,8 @@ test "an unseen rescue changes nothing, and it searches on when it remembers cat
   expect seeker.play_turn(edit round, rescues: [(:ada, :ben)])
     == other_seeker.play_turn(edit other_round)
   expect not round.hiders[1].is_caught and other_round.hiders[1].is_caught
+  expect seeker.quarry(round.glimpse()) == [:ada]
+  expect other_seeker.quarry(other_round.glimpse()) == [:ada]
 
   // With this seed, her step takes her into the next look, which doesn't see Ben or his old spot.
   steps = [(Child.ada, spot(1, -1)), (Child.ben, spot(each(0, 1), -4))]
@@ -121,8 +124,45 @@ test "an unseen rescue changes nothing, and it searches on when it remembers cat
   expect round.hiders.all(hider => hider.is_caught) and round.turn <= 8
 }
 
+// Whom the seeker is after, once it has had these looks.
+fn quarry_after(playing: [Child], looks: [(Heading, List<Hider>)]) -> List<Child> {
+  (facing, hiders) = looks.last() else panic("it has to have looked")
+  glimpse = Round.new(Pose { spot: plain.middle, facing }, hiders).glimpse()
+  seeker_after(playing, looks, 1).quarry(glimpse)
+}
+
+test "it's after those whom it hasn't seen, and a freed child only once it finds them missing" {
+  (playing, ben) = ([Child.ada, :ben, :gus], statue(:ben, 0, 3))
+  var looks: List<(Heading, List<Hider>)> = [(:north, [ben])]
+  expect quarry_after(playing, looks) == [:ada, :gus]
+
+  looks.push((:south, [each(ben, free(:ben, 0, 3))]))
+  expect quarry_after(playing, looks) == [:ada, :gus]
+
+  looks.push((:north, [free(:ben, 0, -3)]))
+  expect quarry_after(playing, looks) == [:ada, :ben, :gus]
+
+  looks.push((:south, [statue(:ben, 0, -3)]))
+  expect quarry_after(playing, looks) == [:ada, :gus]
+}
+
+test "it's after a caught child who only seems to be missing" {
+  // Gus is out of view, and his shoulder hides Ada.
+  (ada, gus) = (statue(:ada, 1, 1), free(:gus, 1, 0))
+  expect quarry_after([:ada, :gus], [(:north, [ada]), (:north, [ada, gus])]) == [:ada, :gus]
+}
+
+test "when it remembers catching everyone, it's after all those whom it can't see" {
+  (ada, ben, gus) = (statue(:ada, 2, -3), statue(:ben, -2, -3), statue(:gus, 0, 3))
+  freed = free(:ben, -2, -3)
+  expect quarry_after([:ada, :ben, :gus], [(:south, [ada, ben]), (:north, [ada, freed, gus])])
+    == [:ada, :ben]
+}
+
 // If it lost track of one, it could walk into them, which would stop the game.
-test "it knows where every caught child is, however the hiders wander and rescue" (seed: Int) {
+test "it keeps track of the caught and the uncaught, however the hiders wander and rescue" (
+  seed: Int,
+) {
   var rng = random.new(seed)
   starts = rng.sample(plain.middle.within(2).filter(place => place != plain.middle), 7)
   var round = scene(Child.all.map(child => Hider { child, spot: starts[Int(child)] }))
@@ -148,6 +188,14 @@ test "it knows where every caught child is, however the hiders wander and rescue
 
     for hunch in seeker.hunches {
       expect (hunch.chances.sum() + hunch.still_caught - 1.0).abs() < 1e-9
+    }
+
+    quarry = seeker.quarry(round.glimpse())
+    expect round.stage is :over or not quarry.is_empty()
+    for hider in round.hiders {
+      is_named = quarry.has(hider.child)
+      if referee.is_seen(round.seeker, round.hiders, hider) { expect not is_named }
+      if round.catches.all(verdict => verdict.child != hider.child) { expect is_named }
     }
   }
 }

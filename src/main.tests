@@ -38,7 +38,7 @@ test "a hider steps until they're caught, and then watches" with scenarios {
 test "being freed ends a skip, and it's offered again at the next catch" with scenarios {
   with_game(() => {
     game = transcript("dev\n" + "stay\n".repeat(5) + "skip\nstay\nstay\n", seed: 1)
-    turns = game.split_text("\nTurn ").list()
+    turns = turns_of(game)
     expect turns[5].contains("type skip") and turns[9].contains("FREED by Elsa")
     for turn in turns[6..10] {
       expect not turn.contains("+---") and not turn.contains("type skip")
@@ -134,6 +134,83 @@ test "the map fits in 80 columns when a step would expose five children" with sc
     game = transcript("gus\nne\nse\n", seed: 465)
     for line in game.lines() { expect line.size <= 80 }
     expect game.contains("  n    seen for sure, exposes BCDEF\n")
+  })
+}
+
+fn call(names: Str) -> Text { "The seeker calls, \"I'm coming for {names}!\"\n" }
+
+// What's printed before the first turn, and then in each turn.
+fn turns_of(game: Str) -> List<Text> { game.split_text("\nTurn ").map(turn => "{turn}") }
+
+test "the seeker calls out who's left, after the rows and before the prompt" with scenarios {
+  with_game(() => {
+    turns = turns_of(transcript("watch\n" + "\n".repeat(5), seed: 8))
+    for turn, names in [
+      "Ada, Ben, Cleo, Dev, Elsa, Finn and Gus",
+      "Ada, Ben, Cleo, Dev, Elsa, Finn and Gus",
+      "Ada, Ben, Cleo, Finn and Gus",
+      "Cleo and Finn",
+      "Finn",
+    ] {
+      expect turns[turn + 1].contains("\n{call(names)}Press Enter")
+    }
+
+    expect turns[5].contains("(standing still)\nCleo fails to free Ada.\n{call("Finn")}")
+    expect not turns[0].contains("coming for") and not turns[6].contains("The seeker calls")
+    (report, _) = turns[6].cut_text("\n\nFinal scores")
+    expect report.lines().last() is some(row) and row.starts_with("  Gus (sly)")
+  })
+}
+
+test "the calls go on after a skip, but there's none after the 20th look" with scenarios {
+  with_game(() => {
+    game = transcript("watch\nskip\n", seed: 24)
+    turns = turns_of(game)
+    for turn in turns[6..20] { expect turn.ends_with("\n{call("Dev")}") }
+    expect game.count("The seeker calls") == 19 and not turns[20].contains("The seeker calls")
+    expect game.ends_with("It's suppertime, with 6 of 7 caught. Gus wins!\n")
+  })
+}
+
+test "the player is called by name, and still hears the calls once they're caught" with scenarios {
+  with_game(() => {
+    turns = turns_of(transcript("gus\n" + "stay\n".repeat(20), seed: 8))
+    expect turns[3].ends_with("\n{call("Ada, Ben, Cleo, Finn and Gus")}")
+    expect turns[4].contains("\n{call("Cleo and Finn")}Press Enter")
+  })
+}
+
+test "a human seeker makes no calls" with scenarios {
+  with_game(() => {
+    story = narrator.seek(8, [Search { heading: none, swivel: :right }])
+    (_, some(round)) = transcript("seeker\n" + "right\n".repeat(20), seed: 8)
+        .cut_text("or watch.\n")
+      else panic("the game asks for no role")
+    expect round.contains("Final scores") and not round.contains("The seeker calls")
+    expect reports_in(round) == reports_in(retold(8, story))
+  })
+}
+
+// Leaves out the prompts, and the narrator's tries at turning too far.
+fn reports_in(round: Str) -> List<Text> {
+  round.lines()
+    .filter(line => not line.starts_with("Your step") and line != "You can't turn that far.")
+    .map(line => "{line}")
+}
+
+test "a freed child isn't called for until the seeker finds them missing" with scenarios {
+  with_game(() => {
+    turns = turns_of(transcript("watch\nskip\n", seed: 1))
+    expect turns[13].lines().any(row => row.starts_with("  Elsa") and row.contains("FREED"))
+    for turn in turns[13..16] { expect turn.ends_with(call("Ben and Dev")) }
+    expect turns[16].ends_with(call("Ben, Dev and Elsa"))
+  })
+}
+
+test "a seeker who remembers catching all seven calls for those out of sight" with scenarios {
+  with_game(() => {
+    turns = turns_of(retold(82, narrator.watch(82, skip_at: 1)))
+    expect turns[15].ends_with(call("Ben")) and turns[17].ends_with(call("Ben, Elsa and Finn"))
   })
 }
 

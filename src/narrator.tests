@@ -18,6 +18,7 @@ pub type Story {
   player: Child? = none,
   totals: [Int; 7] = [0; 7],
   traitors: Map<Child, List<Child>> = Map(),  // At each child's latest catch.
+  remembered: List<Hider> = [],               // Those whom the computer seeker takes to be caught.
   turn: Int = 0,
 }
 
@@ -61,6 +62,7 @@ fn Story.hunt(edit self, seed: Int, skip_at: Int, tactics: [Tactic]) {
     is_watching = not has_skipped and @free().all(hider => @player != hider.child)
     if is_watching or @is_over() { @draw_view(@hiders()) }
     @report_look(news)
+    if not @is_over() { @call_out() }
     if is_watching and not @is_over() {
       has_skipped = @turn >= skip_at
       @answer(
@@ -78,6 +80,28 @@ fn Story.hunt(edit self, seed: Int, skip_at: Int, tactics: [Tactic]) {
 fn glimpse_without_the_unseen(seeker: Pose, hiders: [Hider]) -> Glimpse {
   seen = hiders.filter(hider => referee.is_seen(seeker, hiders, hider))
   Round.new(seeker, seen).glimpse()
+}
+
+// The seeker calls for those whom it hasn't seen, or has since found missing. If there are none, it
+// calls for all who are out of sight.
+fn Story.call_out(edit self) {
+  seen = @hiders().filter(hider => referee.is_seen(@pose(), @hiders(), hider))
+  unseen = Child.all.filter(child => seen.all(hider => hider.child != child))
+
+  // A child is missing if nobody whom it remembers would hide them. One who's since been caught on
+  // the very same spot is no cover.
+  var statues = seen + @remembered.filter(hider => unseen.has(hider.child))
+  while statues.find_where(hider => {
+    others = statues.filter(other => other.spot != hider.spot)
+    unseen.has(hider.child) and referee.is_seen(@pose(), others, hider)
+  }) is some(missing) {
+    _ = statues.remove(missing)
+  }
+
+  at_large = Child.all.filter(child => statues.all(hider => hider.child != child))
+  named = if at_large.is_empty() { unseen } else { at_large }
+  @say("The seeker calls, \"I'm coming for {listed(named)}!\"")
+  @remembered = statues
 }
 
 pub type Swivel = left | ahead | right

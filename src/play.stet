@@ -6,8 +6,8 @@ import ./commands { Role, parse_rescue, parse_role, parse_search, parse_stride }
 import ./contest { Contest, computer_seeker }
 import ./drawing { Picture, overview, seeker_view }
 import ./reports {
-  describe_ending, describe_look, describe_look_to_seeker, describe_looks, describe_refusal,
-  describe_walk,
+  describe_call, describe_ending, describe_look, describe_look_to_seeker, describe_looks,
+  describe_refusal, describe_walk,
 }
 import ./round { Round, can_swivel, last_turn, looks }
 import ./rules { map_key, rules }
@@ -104,7 +104,8 @@ fn hide_or_watch(seed: Int, player: Child?, edit input: io.Reader) {
     }
 
     found = contest.look(plan.facing) catch _ { panic("the computer seeker's look is allowed") }
-    seeker.notice(contest.round.glimpse())
+    glimpse = contest.round.glimpse()
+    seeker.notice(glimpse)
 
     // A player who's still hiding, or has just been freed, gets the map with their next step.
     is_hiding = contest.round.hiders.any(hider => player == hider.child and not hider.is_caught)
@@ -115,6 +116,7 @@ fn hide_or_watch(seed: Int, player: Child?, edit input: io.Reader) {
     }
 
     Console.print(describe_look(contest, found, player))
+    if not is_over { Console.print(describe_call(seeker.quarry(glimpse))) }
     if not (is_over or is_hiding or is_skipping) { is_skipping = ask_to_skip(edit input) }
   }
 

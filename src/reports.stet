@@ -78,6 +78,10 @@ pub fn describe_look(contest: Contest, found: Findings, player: Child?) -> Text 
   lines.join("\n")
 }
 
+pub fn describe_call(quarry: [Child]) -> Text {
+  "The seeker calls, \"I'm coming for {names(quarry)}!\""
+}
+
 // This leaves out the points and who tried a rescue, which would give a hider's place away.
 pub fn describe_look_to_seeker(facing: Heading, found: Findings) -> Text {
   lines = Child.all.filter_map(child => {

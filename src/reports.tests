@@ -7,3 +7,6 @@ expect describe_walk(2, plain.middle, plain.middle) == "Turn 2 of 20. The seeker
 
 expect describe_walk(3, plain.middle, Spot { east: -1, north: 1 })
   == "Turn 3 of 20. The seeker walks northwest."
+
+expect describe_call([:ada, :ben]) == `The seeker calls, "I'm coming for Ada and Ben!"`
+expect describe_call(Child.all).size <= 80

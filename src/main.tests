@@ -57,7 +57,7 @@ test "a mistake costs no turn" with scenarios {
   })
 }
 
-test "the help explains rescues and the advice, in 80 columns" with scenarios {
+test "the help explains rescues, the call and the advice, in 80 columns" with scenarios {
   with_game(() => {
     (_, some(help)) = transcript("help\n").cut_text("or watch.") else panic("no role is asked for")
     for line in help.lines() { expect line.size <= 80 }
@@ -65,6 +65,7 @@ test "the help explains rescues and the advice, in 80 columns" with scenarios {
       "typing free",
       "5 for freeing",
       "caught are still cover",
+      "seeker calls out",
       `"behind`,
       `"exposes`,
       `"-"`,

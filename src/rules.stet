@@ -15,6 +15,8 @@ pub fn rules() -> Text {
          Anyone in view with no cover is caught, and stands still until freed.
     A graze goes to the hider, at a shoulder or at the edge of the view.
     The caught are still cover.
+    Between turns, a computer seeker calls out whom it thinks it still has to catch.
+    It isn't told of rescues, so it can be wrong.
 
     In place of a step, a hider may try to free a caught child who's one pace away,
     by typing free and their name. It works if that look sees neither of the two.

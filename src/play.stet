@@ -13,6 +13,7 @@ import ./round { Round, can_swivel, last_turn, looks }
 import ./rules { map_key, rules }
 import ./seeking { Seeker }
 import ./sight { Pose }
+import ./verdicts { is_in_plain_sight }
 
 // The player has typed quit, or their input has ended.
 type Quit {}
@@ -86,6 +87,27 @@ fn hide_or_watch(seed: Int, player: Child?, edit input: io.Reader) {
   claim before Seeker.plan(_) {
     Seeker.plan.calls.size == Round.look.calls.size
       and Seeker.notice.calls.size == Round.look.calls.size
+  }
+
+  // Its call comes from that same memory and glimpse, once for each look but the last.
+  claim before Seeker.quarry(caller, glimpse) {
+    last Seeker.notice(noticed, latest) returned _
+      and identical(caller, noticed)
+      and glimpse == latest
+  }
+
+  claim before describe_call(named) { last Seeker.quarry returned quarry and named == quarry }
+  claim before describe_call(_) {
+    last Round.look(looked) returned _ and looked.stage is not :over
+  }
+
+  claim before Seeker.plan(_) { describe_call.calls.size == Round.look.calls.size }
+
+  // Nobody who's standing in plain sight is named.
+  claim before describe_call(named) {
+    last Round.look(looked) returned _ and every hider in looked.hiders {
+      if is_in_plain_sight(looked.seeker, looked.hiders, hider) { not named.has(hider.child) }
+    }
   }
 
   var contest = Contest.new(seed), seeker = computer_seeker(seed), is_skipping = false

@@ -19,6 +19,7 @@ pub type Seeker { pose: Pose, hunches: List<Hunch>, rng: random.Rng }
 
 pub fn Seeker.new(pose: Pose, playing: [Child], take rng: random.Rng) -> Seeker {
   claim result.knows_nothing()
+  claim every child in playing { result.has_yet_to_see(child) }
 
   anywhere = List.filled(plain.spots.size, 1.0 / F64(plain.spots.size))
   hunches = playing.map(child => Hunch { child, chances: anywhere })
@@ -32,6 +33,18 @@ pub spec fn Seeker.knows_nothing(self) -> Bool {
       and identical(hunch.still_caught, 0.0)
       and every chance in hunch.chances { identical(chance, hunch.chances[0]) }
   }
+}
+
+pub spec fn Seeker.has_yet_to_see(self, child: Child) -> Bool {
+  any hunch in @hunches { hunch.child == child and hunch.is_unsighted() }
+}
+
+spec fn Hunch.is_unsighted(self) -> Bool {
+  @last_seen is none and (@still_caught == 0.0 or @still_caught.is_nan())
+}
+
+spec fn is_among(child: Child, hiders: [Hider]) -> Bool {
+  any hider in hiders { hider.child == child }
 }
 
 // How many children a look from this pose is expected to catch.
@@ -65,6 +78,12 @@ pub fn Seeker.plan(edit self) -> Pose {
 // Whom it thinks it still has to catch, once it has noticed this glimpse. That isn't always who's
 // free, since it isn't told of rescues.
 pub fn Seeker.quarry(self, glimpse: Glimpse) -> List<Child> {
+  claim every hider in glimpse.seen { not result.has(hider.child) }
+  claim result.is_empty() == every hunch in @hunches { is_among(hunch.child, glimpse.seen) }
+  claim every child: Child {
+    if @has_yet_to_see(child) and not is_among(child, glimpse.seen) { result.has(child) }
+  }
+
   unseen = @hunches.filter(hunch => not glimpse.seen.any(hider => hider.child == hunch.child))
   worth_seeking(unseen).map(hunch => hunch.child)
 }
@@ -119,9 +138,18 @@ fn best_to_come(from: Pose, later: [Prospect]) -> F64 {
 }
 
 pub fn Seeker.notice(edit self, glimpse: Glimpse) {
+  claim keeps_track(old @hunches, @hunches, glimpse.seen)
+  claim every child: Child {
+    if (old self).has_yet_to_see(child) and not is_among(child, glimpse.seen) {
+      @has_yet_to_see(child)
+    }
+  }
+
   @pose = glimpse.pose
   remembered = @statues()
   for edit hunch in @hunches {
+    invariant keeps_track(old @hunches, @hunches, glimpse.seen)
+
     if glimpse.seen.first_where(hider => hider.child == hunch.child) is some(hider) {
       hunch = Hunch.caught(hider)
     } else {
@@ -131,10 +159,20 @@ pub fn Seeker.notice(edit self, glimpse: Glimpse) {
 
   // From the largest down, since one who turns out to be missing is no cover for the rest.
   for at in reverse 0..@hunches.size {
+    invariant keeps_track(old @hunches, @hunches, glimpse.seen)
+
     if glimpse.seen.any(hider => hider.child == @hunches[at].child) { continue }
     statues = @statues()
     @hunches[at].doubt_capture(@pose, statues)
     @hunches[at].rule_out(@pose, statues)
+  }
+}
+
+// Nobody is forgotten, and nobody is taken to be caught without having been seen.
+spec fn keeps_track(before: [Hunch], after: [Hunch], seen: [Hider]) -> Bool {
+  after.size == before.size and every at, hunch in before {
+    after[at].child == hunch.child
+      and if hunch.is_unsighted() and not is_among(hunch.child, seen) { after[at].is_unsighted() }
   }
 }
 
@@ -162,6 +200,9 @@ fn Hunch.doubt_capture(edit self, pose: Pose, statues: [Hider]) {
 
 // Ground that looks empty may be hidden by someone who's hidden too, so a little doubt is left.
 fn Hunch.rule_out(edit self, pose: Pose, statues: [Hider]) {
+  claim @child == old @child
+  claim if (old self).is_unsighted() { @is_unsighted() }
+
   for at, spot in plain.spots {
     if @would_be_seen(pose, statues, spot) { @chances[at] *= 0.01 }
   }

@@ -3,7 +3,7 @@ import random
 import ./children { Child, Hider }
 import ./hiding { Temper, choose_move }
 import ./plain { Heading, Spot, middle }
-import ./round { Round }
+import ./round { Round, has_same_standing }
 import ./scores { Scores }
 import ./seeking { Seeker }
 import ./sight { Pose }
@@ -27,6 +27,9 @@ const first_pose = Pose { spot: middle, facing: :north }
 fn is_starting_spot(spot: Spot) -> Bool { spot.east.abs() <= 4 and -6 <= spot.north <= -3 }
 
 pub fn Contest.new(seed: Int) -> Contest {
+  claim result.round.has_everyone()
+  claim every hider in result.round.hiders { not hider.is_caught }
+
   var rng = random.stream(seed, hiders_stream)
   spots = rng.sample(plain.spots.filter(is_starting_spot), Child.all.size)
   hiders = Child.all.map(child => Hider { child, spot: spots[Int(child)] })
@@ -38,6 +41,7 @@ pub fn Contest.new(seed: Int) -> Contest {
 pub fn computer_seeker(seed: Int) -> Seeker {
   // The seed also decides where the hiders start, and that mustn't reach the seeker.
   claim result.knows_nothing()
+  claim every child: Child { result.has_yet_to_see(child) }
 
   Seeker.new(first_pose, Child.all, random.stream(seed, seeker_stream))
 }
@@ -48,7 +52,11 @@ pub fn Contest.try_to_free(edit self, captive: Child) { @round.try_to_free(Int(c
 
 // Has the computer move for each hider in turn, until it's time to look or it's `player`'s go.
 pub fn Contest.scurry(edit self, player: Child?) {
+  claim has_same_standing(old @round, @round)
+
   while @round.stage is :step(at) and player != @round.hiders[at].child {
+    invariant has_same_standing(old @round, @round)
+
     move = choose_move(@round, at, @tempers[at], edit @rng)
     match move {
       :step(to) => @step(to)

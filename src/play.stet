@@ -1,4 +1,6 @@
 // The conversation with the player.
+part proofs/play
+
 import io
 import ./advice { describe_rescues, describe_steps }
 import ./children { Child }
@@ -9,9 +11,11 @@ import ./reports {
   describe_call, describe_ending, describe_look, describe_look_to_seeker, describe_looks,
   describe_refusal, describe_walk,
 }
-import ./round { Round, can_swivel, last_turn, looks }
+import ./round {
+  Glimpse, Round, can_swivel, has_nobody_free_in_sight, has_same_standing, last_turn, looks,
+}
 import ./rules { map_key, rules }
-import ./seeking { Seeker }
+import ./seeking { Seeker, is_among }
 import ./sight { Pose }
 import ./verdicts { is_in_plain_sight }
 
@@ -110,8 +114,18 @@ fn hide_or_watch(seed: Int, player: Child?, edit input: io.Reader) {
     }
   }
 
+  // Somebody is named, and so is everyone who has never been caught.
+  claim before describe_call(named) { not named.is_empty() }
+  claim before describe_call(named) {
+    last Round.look(looked) returned _ and every child in Child.all {
+      if looked.has_never_caught(child) { named.has(child) }
+    }
+  }
+
   var contest = Contest.new(seed), seeker = computer_seeker(seed), is_skipping = false
   while contest.round.stage is not :over {
+    invariant misses_nobody(seeker, contest.round)
+
     plan = seeker.plan()
     Console.print("\n" + describe_walk(contest.round.turn, contest.round.seeker.spot, plan.spot))
     if contest.round.hiders.any(hider => player == hider.child and hider.spot == plan.spot) {
@@ -127,6 +141,8 @@ fn hide_or_watch(seed: Int, player: Child?, edit input: io.Reader) {
 
     found = contest.look(plan.facing) catch _ { panic("the computer seeker's look is allowed") }
     glimpse = contest.round.glimpse()
+    proof a_free_child_is_unseen(contest.round, glimpse)
+    prove misses_nobody(seeker, contest.round)
     seeker.notice(glimpse)
 
     // A player who's still hiding, or has just been freed, gets the map with their next step.
@@ -138,7 +154,11 @@ fn hide_or_watch(seed: Int, player: Child?, edit input: io.Reader) {
     }
 
     Console.print(describe_look(contest, found, player))
-    if not is_over { Console.print(describe_call(seeker.quarry(glimpse))) }
+    if not is_over {
+      proof a_call_misses_nobody(seeker, contest.round, glimpse)
+      Console.print(describe_call(seeker.quarry(glimpse)))
+    }
+
     if not (is_over or is_hiding or is_skipping) { is_skipping = ask_to_skip(edit input) }
   }
 
@@ -170,6 +190,8 @@ fn ask_role(edit input: io.Reader) -> Role {
 }
 
 fn ask_step(edit contest: Contest, at: Size, edit input: io.Reader) {
+  claim has_same_standing(old contest.round, contest.round)
+
   hider = contest.round.hiders[at]
   picture = Picture {
     eye: contest.round.seeker.spot,
@@ -185,6 +207,8 @@ fn ask_step(edit contest: Contest, at: Size, edit input: io.Reader) {
   for line in describe_rescues(contest.round, at) { Console.print(line) }
 
   loop {
+    invariant has_same_standing(old contest.round, contest.round)
+
     words = ask("Your step, {hider.child.title}? (n, ne, e, se, s, sw, w, nw or stay)", edit input)
     if parse_rescue(words) is some(captive) {
       contest.try_to_free(captive) catch refusal {

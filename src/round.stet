@@ -79,6 +79,20 @@ spec fn nobody_is_caught_or_freed(before: [Hider], after: [Hider]) -> Bool {
   after.size == before.size and every at, hider in after { hider.is_caught == before[at].is_caught }
 }
 
+pub spec fn has_same_standing(before: Round, after: Round) -> Bool {
+  after.catches == before.catches
+    and nobody_is_caught_or_freed(before.hiders, after.hiders)
+    and every at, hider in after.hiders { hider.child == before.hiders[at].child }
+}
+
+pub spec fn Round.has_everyone(self) -> Bool {
+  @hiders.size == Child.all.size and every at, hider in @hiders { Int(hider.child) == at }
+}
+
+pub spec fn Round.has_never_caught(self, child: Child) -> Bool {
+  every verdict in @catches { verdict.child != child }
+}
+
 // This leaves out `paces_to` and the constants above, so that a slip in those can't change it too.
 spec fn is_within_a_pace(from: Spot, to: Spot) -> Bool {
   -1 <= to.east - from.east <= 1 and -1 <= to.north - from.north <= 1
@@ -115,7 +129,7 @@ spec fn are_free_together(hiders: [Hider], one: Child, other: Child) -> Bool {
   }
 }
 
-spec fn has_nobody_free_in_sight(seeker: Pose, hiders: [Hider]) -> Bool {
+pub spec fn has_nobody_free_in_sight(seeker: Pose, hiders: [Hider]) -> Bool {
   every hider in hiders {
     hider.is_caught or not is_in_plain_sight(seeker, hiders, hider)
   }
@@ -364,6 +378,16 @@ pub fn Round.look(edit self, facing: Heading) -> Findings {
   claim if succeeds {
     every rescue in result.rescues {
       if rescue.has_worked { are_free_together(@hiders, rescue.rescuer, rescue.captive) }
+    }
+  }
+
+  // Every catch is recorded.
+  claim if succeeds {
+    every at, hider in @hiders {
+      if @has_never_caught(hider.child) {
+        (old self).has_never_caught(hider.child)
+          and (not hider.is_caught or (old @hiders)[at].is_caught)
+      }
     }
   }
 

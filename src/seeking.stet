@@ -39,11 +39,17 @@ pub spec fn Seeker.has_yet_to_see(self, child: Child) -> Bool {
   any hunch in @hunches { hunch.child == child and hunch.is_unsighted() }
 }
 
+pub spec fn Seeker.knows_of_everyone(self) -> Bool {
+  every child: Child {
+    any hunch in @hunches { hunch.child == child }
+  }
+}
+
 spec fn Hunch.is_unsighted(self) -> Bool {
   @last_seen is none and (@still_caught == 0.0 or @still_caught.is_nan())
 }
 
-spec fn is_among(child: Child, hiders: [Hider]) -> Bool {
+pub spec fn is_among(child: Child, hiders: [Hider]) -> Bool {
   any hider in hiders { hider.child == child }
 }
 
@@ -60,6 +66,8 @@ const whim = 0.3
 
 // Chooses the walk and the look that are likeliest to catch someone, now or soon.
 pub fn Seeker.plan(edit self) -> Pose {
+  claim identical(@hunches, old @hunches)
+
   (statues, sought) = (@statues(), worth_seeking(@hunches))
   later = @places(foresight).flat_map(eye => prospects(eye, statues, sought))
   var plans = List<(Pose, F64)>()

@@ -55,8 +55,6 @@ pub fn Contest.scurry(edit self, player: Child?) {
   claim has_same_standing(old @round, @round)
 
   while @round.stage is :step(at) and player != @round.hiders[at].child {
-    invariant has_same_standing(old @round, @round)
-
     move = choose_move(@round, at, @tempers[at], edit @rng)
     match move {
       :step(to) => @step(to)

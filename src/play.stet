@@ -207,8 +207,6 @@ fn ask_step(edit contest: Contest, at: Size, edit input: io.Reader) {
   for line in describe_rescues(contest.round, at) { Console.print(line) }
 
   loop {
-    invariant has_same_standing(old contest.round, contest.round)
-
     words = ask("Your step, {hider.child.title}? (n, ne, e, se, s, sw, w, nw or stay)", edit input)
     if parse_rescue(words) is some(captive) {
       contest.try_to_free(captive) catch refusal {

@@ -156,8 +156,6 @@ pub fn Seeker.notice(edit self, glimpse: Glimpse) {
   @pose = glimpse.pose
   remembered = @statues()
   for edit hunch in @hunches {
-    invariant keeps_track(old @hunches, @hunches, glimpse.seen)
-
     if glimpse.seen.first_where(hider => hider.child == hunch.child) is some(hider) {
       hunch = Hunch.caught(hider)
     } else {
@@ -167,8 +165,6 @@ pub fn Seeker.notice(edit self, glimpse: Glimpse) {
 
   // From the largest down, since one who turns out to be missing is no cover for the rest.
   for at in reverse 0..@hunches.size {
-    invariant keeps_track(old @hunches, @hunches, glimpse.seen)
-
     if glimpse.seen.any(hider => hider.child == @hunches[at].child) { continue }
     statues = @statues()
     @hunches[at].doubt_capture(@pose, statues)

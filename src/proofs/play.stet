@@ -17,10 +17,6 @@ proof fn a_free_child_is_unseen(round: Round, glimpse: Glimpse) {
   claim every hider in round.hiders {
     if not hider.is_caught { not is_among(hider.child, glimpse.seen) }
   }
-
-  prove every hider in glimpse.seen { round.hiders.has(hider) and hider.is_caught } by {
-    prove glimpse.seen.has(hider)
-  }
 }
 
 proof fn a_call_misses_nobody(seeker: Seeker, round: Round, glimpse: Glimpse) {

@@ -53,6 +53,16 @@ seeds 1 to 200:
 | Successful rescues per child in a round | loyal 0.74, bold 0.51, timid 0.48, sly 0.44 | most by the loyal |
 | Rounds that the seeker wins | 42 of 200 | at least 20 |
 
+## The seeker's call
+After each look that doesn't end the round, the computer seeker says whom it's after:
+
+    The seeker calls, "I'm coming for Ada, Cleo and Gus!"
+
+It goes by what it has seen, so it can be wrong, and the rows above it have the truth. A freed child
+isn't named until the seeker finds them missing, and a caught child who only seems to be missing is.
+If it remembers catching all seven and the round goes on, it names everyone whom it can't see. The
+call is only talk, and a human seeker makes none.
+
 ## What's proved
 - A look catches exactly those who are in view with nobody blocking the line to them. Walking and
   stepping catch nobody.
@@ -79,6 +89,10 @@ seeds 1 to 200:
   it gets one glimpse between each plan and the next, of the round as the latest look left it.
   Nothing else changes it but its own planning, and it walks and looks just as it planned.
 - With everyone in the same places, that glimpse is the same whoever has been freed.
+- The computer seeker comes up with one call for each look that doesn't end the round, and none for
+  the look that does. It's worked out from just its own memory and that look's glimpse.
+- A call names at least one child, nobody who's in plain sight, and everyone who has never been
+  caught. Which of the others it names is only tested.
 - A rescue earns 5 on top of the look's other points exactly when it works, and the rescuer didn't
   betray that child at their latest catch.
 - With the same fate (hidden in view, or out of view), being closer never earns fewer points for
@@ -100,7 +114,9 @@ ask for moves that are allowed.
 - Everything that a player reads in a round. Whole rounds in each role are typed into the real
   program, and compared line for line with a narrator, who works from a referee with a ruler and a
   protractor. That covers whose cover a map shows, the advice, ducks, refusals, rescues, what
-  each thing scores, the final order and the winner.
+  each thing scores, the final order and the winner. It also covers each call's names, wording and
+  place in the report.
+- That the longest call fits 80 columns.
 - That the points shown for a step are the least that it scores for creeping, if the hider stays
   free and nobody else moves, and that the advice fits beside the map in 80 columns.
 - That the computer seeker moves just as one does whose plain holds only the children in sight.
@@ -108,5 +124,5 @@ ask for moves that are allowed.
   track of a caught child.
 - How well the computer children play and rescue, where they start, and the commands.
 
-The help is tested for its width and for mentioning rescues, caught cover and the advice's words.
-Its wording isn't checked against the rules.
+The help is tested for its width and for mentioning rescues, caught cover, the call and the advice's
+words. Its wording isn't checked against the rules.

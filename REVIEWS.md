@@ -1,0 +1,36 @@
+# Reviews
+
+## 2027-01-09, at 7f441bd
+One small bug, in how README.md's account of loyal children compares with their play. None was found
+in the rules, the scores or what's printed.
+
+### What was tried
+- 3,100 rounds through the built program (1,000 watched, and 300 as each hider), checked by a
+  separate referee with exact geometry. It compared catches, cover, betrayals, ducks, rescues,
+  points, maps, advice, line widths and endings, including 72 shared wins. All agreed.
+- The 17,576 calls in the watched rounds, against a model of the seeker's memory. All agreed.
+- 2,000 rounds as the seeker. Half replayed the computer seeker's moves, and had the same fates and
+  scores, with no free hider on the map. Half were random moves. Nothing crashed.
+- Extreme and malformed seeds, upper case, CR LF, no last newline, a 300 MB line, unreadable input,
+  a full disk, freeing oneself, and the program piped into itself.
+- The help, read against the rules, and README.md's figures on rescues, which are right.
+
+### Bugs
+1. **A loyal child sometimes passes up a rescue that a look would allow.** (Minor.)
+   - Input: `--seed 9`, `watch`, and Enter until turn 7.
+   - Right answer: Elsa tries to free Gus. README.md says that loyal children "try if any look would
+     allow it". She's loyal and one pace from him, and the southwest look has neither in view. The
+     seeker does look southwest, so he'd have been freed.
+   - What it did: Elsa steps south, and Gus stays caught. She passes up the same chance in turns 8
+     and 10. Over seeds 1 to 200, watched, loyal children didn't try in 88 of the 952 turns in which
+     just one look allowed it. They always tried when two or three did.
+
+### For the owner to decide
+- **The seeker's call is often wrong,** as NOTES.md's open question says. A player who goes by it,
+  and not by the rows, is misled in about one call in three. Over seeds 1 to 200, watched, 1,168 of
+  3,474 calls leave out a free child, and 47 name a caught one.
+  - With `--seed 1`, Elsa is freed in turn 13, and isn't named until turn 16.
+  - It can be wrong with no rescue at all, though rescues are the only reason that the help gives.
+    With `--seed 21`, Cleo is caught in turn 3, and is named in turn 4.
+  - Rarely, it leaves out a freed child while their empty spot is in plain sight, as with Elsa in
+    turn 9 of `--seed 252`. That's 13 times in 17,576 calls.

@@ -64,47 +64,61 @@ If it remembers catching all seven and the round goes on, it names everyone whom
 call is only talk, and a human seeker makes none.
 
 ## What's proved
-- A look catches exactly those who are in view with nobody blocking the line to them. Walking and
-  stepping catch nobody.
-- A graze always goes to the hider. A line is blocked by a nearer child who's large enough exactly
-  when it touches them, and the very edge of the view is outside it.
-- A smaller child never hides a larger one, and two children never hide each other.
-- A caught child never moves, and no two children share a spot.
-- A caught child is freed exactly when a free child beside them tried in that turn, and the look saw
-  neither of them. A look reports every try, and one that it says worked has left both children
-  free and side by side.
-- A try at a rescue is accepted exactly when the child is caught and one pace away, and it moves
+A child is *in plain sight* when they're in the seeker's view and nobody blocks the line to them.
+
+Looks
+- A look catches exactly the free children who are in plain sight. Walking and stepping catch
   nobody.
+- A nearer, larger child blocks a line exactly when it touches them. So a graze always goes to the
+  hider, and so does the very edge of the view.
+- A smaller child never hides a larger one, and two children never hide each other.
+- A child is hidden by exactly those who block the line, and betrayed by exactly those who'd have
+  blocked it by standing still.
+- On a map, empty ground in view counts as cover for a child exactly where a larger child on that
+  map blocks the line, and as caught cover exactly where a caught one does.
+
+Moves
 - A walk or a step is accepted exactly when it's one pace at most, to a spot where nobody else
   stands, though the seeker may walk onto a free hider, who ducks. Nobody else moves, and no free
   hider's step is skipped.
-- A look is accepted exactly when it turns 45° at most. A move that's refused changes nothing.
+- A look is accepted exactly when it turns 45° at most.
+- A move that's refused changes nothing.
+- A child never moves while they're caught, and no two children share a spot.
 - The round ends after the 20th look or when everyone is caught at once, and no sooner.
-- Empty ground in view is marked as cover for a child exactly where a larger child on that map
-  blocks the line, and as caught cover exactly where a caught one does.
-- A look's verdicts name as cover exactly those who block the line, and as traitors exactly those
-  who'd have blocked it by standing still.
-- The computer seeker starts out thinking every spot as likely as any other. The glimpse that a look
-  gives it holds only its own pose and the children in plain sight. In the loop that the game runs,
-  it gets one glimpse between each plan and the next, of the round as the latest look left it.
-  Nothing else changes it but its own planning, and it walks and looks just as it planned.
-- With everyone in the same places, that glimpse is the same whoever has been freed.
-- The computer seeker comes up with one call for each look that doesn't end the round, and none for
-  the look that does. It's worked out from just its own memory and that look's glimpse.
-- A call names at least one child, nobody who's in plain sight, and everyone who has never been
-  caught. Which of the others it names is only tested.
+
+Rescues
+- A try at a rescue is accepted exactly when the child is caught and one pace away. It moves nobody.
+- A caught child is freed exactly when a free child beside them tried in that turn, and the look had
+  neither of them in plain sight.
+- Every try gets a result, and one that worked leaves both children free and side by side.
+
+Scores
 - A rescue earns 5 on top of the look's other points exactly when it works, and the rescuer didn't
   betray that child at their latest catch.
-- With the same fate (hidden in view, or out of view), being closer never earns fewer points for
-  creeping, and within 5 paces it earns more. Across fates it can earn fewer: hidden at 3 paces
-  scores 6, and out of view at 2 scores 4.
-- Adding a look to the scores raises each total by just that child's points, and the leaders are
+- Being closer never earns fewer points for creeping, and in scoring range it earns more, if the
+  hider is hidden in view both times, or out of view both times. Otherwise it can earn fewer: hidden
+  at 3 paces scores 6, and out of view at 2 scores 4.
+- When a look's points are added, each child's total rises by just their own. The leaders are
   exactly those whom nobody outscores.
 
+The computer seeker
+- It starts with no idea where anyone is: every spot is as likely as any other.
+- After each look it's told only where it stands, which way it faces, and who's in plain sight and
+  where. With everyone in the same places, it's told the same whoever has been freed.
+- Nothing else changes its memory. It plans once a turn, and walks and looks just as it planned.
+- It comes up with one call for each look that doesn't end the round, and none for the look that
+  does. The call comes from just its memory and that look.
+- A call names at least one child, nobody who's in plain sight, and everyone who has never been
+  caught. Which of the others it names is only tested.
+
 ## Where the proofs stop
-They're about the rules and the computer seeker's loop, and not about the words on the screen. Most
-cover only calls that return, so they don't rule out a crash. The loop's proof wouldn't notice a
-new argument that told the seeker more, so that's left to the tests.
+- They're about what the rules decide. Turning what you type into a move, and turning the result
+  into words and maps, are only tested.
+- Of the scores, only a rescue's 5 is proved. The points for creeping, hiding and betraying, the
+  scoring range of 5 paces, and that each look is counted just once, are only tested.
+- They cover the one way that the computer seeker is told things today. If a change to the code gave
+  it another, only the tests could notice.
+- Most of them don't rule out a crash.
 
 Some things are checked as the game runs, and a slip there would stop it: that a turn goes walk,
 steps, look; that the children start apart and in order of size; and that the computer children only

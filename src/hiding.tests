@@ -1,3 +1,5 @@
+import ./plain { Heading }
+import ./round { round_at }
 import ./scenes { free, scene, spot, statue }
 
 // The step that the hider at `at` chooses, once those before them have stood still.
@@ -53,4 +55,83 @@ test "a loyal child gives up creeping to reach a caught one" {
   hiders = [statue(:ada, 0, -5), free(:gus, 0, -3)]
   expect chosen(hiders, 1, :loyal).north == -4
   expect chosen(hiders, 1, each(:timid, :bold, :sly)).north == -2
+}
+
+// The seeker has walked, and those before `child` have stood still.
+data Go { turn: Int, eye: Spot, facing: Heading, hiders: List<Hider>, child: Child }
+
+fn Go.round(self) -> Round {
+  var round = round_at(@turn, Pose { spot: @eye, facing: @facing }, @hiders)
+  round.walk(@eye)
+  while round.stage is :step(at) and at < Int(@child) { round.step(round.hiders[at].spot) }
+  round
+}
+
+// Each move that the child makes, over many draws of their luck.
+fn Go.moves(self, temper: Temper) -> List<Move> {
+  round = @round()
+  var moves = List<Move>(), rng = random.new(1)
+  for _ in 0..100 {
+    _ = moves.push_unique(choose_move(round, Int(@child), temper, edit rng))
+  }
+
+  moves
+}
+
+fn step(east: Int, north: Int) -> Move { :step(spot(east, north)) }
+
+test "the last free child keeps behind their cover in the last turn" {
+  hiders = [
+    free(:ada, -2, -4),
+    statue(:ben, 3, -6),
+    statue(:cleo, -2, -3),
+    statue(:dev, -4, -4),
+    statue(:elsa, 0, -4),
+    statue(:finn, 0, -5),
+    statue(:gus, 1, -5),
+  ]
+  go = Go { turn: 20, eye: spot(-2, 2), facing: :south, hiders, child: :ada }
+  for move in go.moves(each(Temper.all)) { expect [step(-2, -4), step(-2, -5)].has(move) }
+}
+
+// Finn is the last free child. Two looks would let him free someone, and the third would catch him.
+fn finn_at_risk(turn: Int) -> Go {
+  hiders = [
+    statue(:ada, -3, -2),
+    statue(:ben, 1, -5),
+    statue(:cleo, -4, -2),
+    statue(:dev, -4, -3),
+    statue(:elsa, -3, -4),
+    free(:finn, -5, -3),
+    statue(:gus, -4, -4),
+  ]
+  Go { turn, eye: spot(0, -2), facing: :south, hiders, child: :finn }
+}
+
+test "the last free child gives up a risky rescue in the last turn, even if they're loyal" {
+  for move in finn_at_risk(20).moves(each(Temper.all)) {
+    expect [step(-5, -4), step(-6, -4)].has(move)
+  }
+}
+
+test "a loyal child takes that risk a turn earlier" {
+  for move in finn_at_risk(19).moves(:loyal) { expect move is :free(:cleo | :dev | :gus) }
+}
+
+test "the last free child still frees someone in the last turn, if staying is safe" {
+  hiders = [
+    free(:ada, 0, -1),
+    statue(:ben, -4, -7),
+    statue(:cleo, -2, -7),
+    statue(:dev, 0, -7),
+    statue(:elsa, 2, -7),
+    statue(:finn, 4, -7),
+    statue(:gus, 0, -2),
+  ]
+  go = Go { turn: 20, eye: plain.middle, facing: :north, hiders, child: :ada }
+  expect go.moves(:loyal) == [:free(:gus)]
+
+  var round = go.round()
+  round.try_to_free(Int(Child.gus))
+  expect round.look(each(:northwest, :north, :northeast)).rescuers(:gus) == [:ada]
 }

@@ -1,5 +1,10 @@
 import ./scenes { free, scene, scurry, spot, statue }
 
+// A round that starts at a later turn.
+pub fn round_at(turn: Int, seeker: Pose, take hiders: List<Hider>) -> Round {
+  Round { ..Round.new(seeker, hiders), turn }
+}
+
 fn Round.caught(self) -> List<Child> {
   @hiders.filter(hider => hider.is_caught).map(hider => hider.child)
 }

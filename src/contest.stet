@@ -1,13 +1,13 @@
 // A round with its scores and its computer players. It uses no ports, and a seed repeats it.
 import random
 import ./children { Child, Hider }
-import ./hiding { Temper, choose_move }
+import ./hiding { Temper, can_save_the_round, choose_move }
 import ./plain { Heading, Spot, middle }
-import ./round { Round, has_same_standing }
+import ./round { Round, has_same_standing, looks }
 import ./scores { Scores }
 import ./seeking { Seeker }
 import ./sight { Pose }
-import ./verdicts { Findings }
+import ./verdicts { Findings, is_in_plain_sight }
 
 pub type Contest {
   pub readonly round: Round,
@@ -54,7 +54,16 @@ pub fn Contest.try_to_free(edit self, captive: Child) { @round.try_to_free(Int(c
 pub fn Contest.scurry(edit self, player: Child?) {
   claim has_same_standing(old @round, @round)
 
+  // The last free computer hider is never caught in the last turn, if they had a safe move.
+  claim if old @round.stage is :step(at) and player != @round.hiders[at].child {
+    if can_save_the_round(old @round, at) { escapes_the_look(@round, at) }
+  }
+
   while @round.stage is :step(at) and player != @round.hiders[at].child {
+    invariant if old @round.stage is :step(first) and can_save_the_round(old @round, first) {
+      @round == old @round or escapes_the_look(@round, first)
+    }
+
     move = choose_move(@round, at, @tempers[at], edit @rng)
     match move {
       :step(to) => @step(to)
@@ -62,6 +71,12 @@ pub fn Contest.scurry(edit self, player: Child?) {
     } catch _ {
       panic("a computer hider only chooses a move that's allowed")
     }
+  }
+}
+
+spec fn escapes_the_look(round: Round, at: Size) -> Bool {
+  round.stage is :look and every look in looks(round.seeker) {
+    not is_in_plain_sight(look, round.hiders, round.hiders[at])
   }
 }
 

@@ -1,5 +1,7 @@
 // The computer hiders. They can see everyone, and work out the sight lines for each step that they
 // could take. They don't know which way the seeker will look, or who'll sidestep.
+part proofs/hiding
+
 import random
 import ./children { Child, Hider }
 import ./plain { Spot }
@@ -22,6 +24,10 @@ pub type Move = step(Spot) | free(Child)
 
 // A hider who stays put tries a rescue too, if there's one that's worth their while.
 pub fn choose_move(round: Round, at: Size, temper: Temper, edit rng: random.Rng) -> Move {
+  require round.stage == :step(at)
+
+  claim not risks_the_round(round, at, destination(round, at, result))
+
   to = choose_step(round, at, temper, edit rng)
   if to == round.hiders[at].spot and best_rescue(round, at, temper) is some((attempt, _)) {
     return :free(round.hiders[attempt.captive].child)

@@ -327,6 +327,11 @@ pub fn can_swivel(from: Heading, to: Heading) -> Bool {
 
 // The looks that are open to a seeker who stands like this, from left to right.
 pub fn looks(seeker: Pose) -> List<Pose> {
+  claim result.size == 3
+  claim every look: Pose {
+    result.has(look) == (look.spot == seeker.spot and can_swivel(seeker.facing, look.facing))
+  }
+
   List.filled_by(2 * max_swivel + 1, at => Pose {
     ..seeker,
     facing: seeker.facing.turned(at - max_swivel),

@@ -1,0 +1,35 @@
+// The terms of the claims about a computer hider's move. It's judged at their go, over the looks
+// that are open to the seeker, and supposing that nobody else moves.
+part of hiding
+
+// A try at a rescue counts as staying put.
+spec fn destination(round: Round, at: Size, move: Move) -> Spot {
+  if move is :step(to) { to } else { round.hiders[at].spot }
+}
+
+spec fn would_catch(round: Round, look: Pose, at: Size, to: Spot) -> Bool {
+  look.has_in_view(to) and every other, cover in round.hiders {
+    other == at or not hides(look.spot, cover.figure(), round.hiders[at].child.at(to))
+  }
+}
+
+spec fn is_safe(round: Round, at: Size, to: Spot) -> Bool {
+  every look in looks(round.seeker) { not would_catch(round, look, at, to) }
+}
+
+spec fn has_safe_move(round: Round, at: Size) -> Bool {
+  any to: Spot {
+    round.step_refusal(at, to) is none and is_safe(round, at, to)
+  }
+}
+
+// It's the last turn, they're the only free child, and they have a safe move.
+pub spec fn can_save_the_round(round: Round, at: Size) -> Bool {
+  round.turn == 20
+    and has_safe_move(round, at)
+    and every other, hider in round.hiders { hider.is_caught == (other != at) }
+}
+
+spec fn risks_the_round(round: Round, at: Size, to: Spot) -> Bool {
+  can_save_the_round(round, at) and not is_safe(round, at, to)
+}

@@ -28,6 +28,7 @@
 11. A call never names a child who's standing in plain sight, and names every child who has never
     been caught.
 12. A call is only talk. It changes no walk, step, look or score.
+13. The last free computer hider is never caught in turn 20 when they had a safe move.
 
 ## Other rules
 - A game is one round, on a plain of 19 by 15 spots that nobody can leave. A diagonal step is one

@@ -8,7 +8,7 @@ import ./plain { Spot }
 import ./round { Attempt, Round, hider_paces, last_turn, looks }
 import ./scores { betrayal_points, creeping_points, reward, shelter_points }
 import ./sight { Figure, Pose, hides }
-import ./verdicts { is_covered }
+import ./verdicts { is_covered, is_seen }
 
 // `fear` is how many points a child would give to stay free for each turn that's left, and `spite`
 // is how much a betrayal's points are worth to them. `devotion` is how many points they'd give to
@@ -38,16 +38,59 @@ pub fn choose_move(round: Round, at: Size, temper: Temper, edit rng: random.Rng)
 
 // Chooses a step for the hider at position `at`.
 pub fn choose_step(round: Round, at: Size, temper: Temper, edit rng: random.Rng) -> Spot {
-  claim round.step_refusal(at, result) is none
+  require round.stage == :step(at)
 
-  var best = round.hiders[at].spot, best_worth = -F64.infinity()
-  for to in round.hiders[at].spot.within(hider_paces) {
-    if round.step_refusal(at, to) is not none { continue }
+  claim round.step_refusal(at, result) is none
+  claim sensible_steps(round, at).has(result)
+
+  sensible = sensible_steps(round, at)
+  var best = sensible[0], best_worth = -F64.infinity()
+  for to in open_steps(round, at) {
+    // Every open step draws its luck, so that ruling one out doesn't shift the draws that follow.
     worth = step_worth(round, at, to, temper) + 0.5 * rng.float()
-    if worth > best_worth { (best, best_worth) = (to, worth) }
+    if sensible.has(to) and worth > best_worth { (best, best_worth) = (to, worth) }
   }
 
   best
+}
+
+// These include staying put.
+fn open_steps(round: Round, at: Size) -> List<Spot> {
+  claim every to: Spot { result.has(to) == (round.step_refusal(at, to) is none) }
+
+  round.hiders[at].spot.within(hider_paces).filter(to => round.step_refusal(at, to) is none)
+}
+
+// The open steps that don't throw the round away. Temper and luck only choose among these.
+fn sensible_steps(round: Round, at: Size) -> List<Spot> {
+  require round.stage == :step(at)
+
+  claim not result.is_empty()
+  claim every to in result { round.step_refusal(at, to) is none }
+  claim every to in result { not risks_the_round(round, at, to) }
+
+  open = open_steps(round, at)
+  safe = open.filter(to => risk(round, at, to) == 0)
+  if safe.is_empty() { return open }
+
+  is_last_free = every other, hider in round.hiders { other == at or hider.is_caught }
+  if is_last_free and round.turn == last_turn { return safe }
+
+  open
+}
+
+// How many of the looks would catch the hider at that spot, if nobody else moves.
+fn risk(round: Round, at: Size, to: Spot) -> Int {
+  claim (result == 0) == is_safe(round, at, to)
+
+  lineup = after_step(round, at, to)
+  looks(round.seeker).count(look => is_seen(look, lineup, lineup[at]))
+}
+
+fn after_step(round: Round, at: Size, to: Spot) -> List<Hider> {
+  var lineup = copy round.hiders
+  lineup[at].spot = to
+  lineup
 }
 
 fn step_worth(round: Round, at: Size, to: Spot, temper: Temper) -> F64 {

@@ -38,9 +38,17 @@ pub fn Spot.paces_to(self, other: Spot) -> Int {
 
 // Includes the spot itself.
 pub fn Spot.within(self, paces: Int) -> List<Spot> {
+  claim every spot: Spot {
+    if @paces_to(spot) <= paces { result.has(spot) }
+  }
+
   var found = List<Spot>()
   for north in @north - paces..=@north + paces {
     for east in @east - paces..=@east + paces {
+      invariant every spot: Spot {
+        if @paces_to(spot) <= paces and (spot.north, spot.east) < (north, east) { found.has(spot) }
+      }
+
       if spot_at(east, north) is some(spot) { found.push(spot) }
     }
   }

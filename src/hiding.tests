@@ -135,3 +135,61 @@ test "the last free child still frees someone in the last turn, if staying is sa
   round.try_to_free(Int(Child.gus))
   expect round.look(each(:northwest, :north, :northeast)).rescuers(:gus) == [:ada]
 }
+
+test "a child doesn't leave cover for certain capture, though others are still free" {
+  hiders = [
+    free(:ada, -2, -4),
+    statue(:ben, -1, -2),
+    statue(:cleo, -1, -6),
+    free(:dev, -2, -5),
+    statue(:elsa, 0, -2),
+    statue(:finn, -1, -4),
+    statue(:gus, -1, -5),
+  ]
+  go = Go { turn: 20, eye: spot(9, -5), facing: :west, hiders, child: :ada }
+  for move in go.moves(each(Temper.all)) {
+    expect [step(-2, -4), step(-3, -4), step(-3, -3), step(-3, -5)].has(move)
+  }
+}
+
+test "a child takes the one step that isn't doomed, when the rest help nobody" {
+  hiders = [
+    statue(:ada, 3, -3),
+    free(:ben, -1, -6),
+    statue(:cleo, 0, -3),
+    free(:dev, 2, -6),
+    statue(:elsa, -1, -5),
+    free(:finn, 1, -6),
+    statue(:gus, 1, -5),
+  ]
+  go = Go { turn: 20, eye: spot(2, 0), facing: :south, hiders, child: :dev }
+  expect go.moves(each(Temper.all)) == [step(1, -7)]
+}
+
+test "a child doesn't stay put for certain capture, in an earlier turn either" {
+  hiders = [
+    free(:ada, -2, -3),
+    free(:ben, 2, -3),
+    free(:cleo, 0, -3),
+    statue(:dev, 1, -4),
+    free(:elsa, -1, -3),
+    statue(:finn, -1, -4),
+    statue(:gus, -3, 0),
+  ]
+  go = Go { turn: 19, eye: spot(-2, -7), facing: :north, hiders, child: :ada }
+  expect not go.moves(each(Temper.all)).has(step(-2, -3))
+}
+
+test "a loyal child still gives herself up to hide someone" {
+  hiders = [
+    statue(:ada, -4, -3),
+    free(:ben, -2, -6),
+    statue(:cleo, -1, -3),
+    statue(:dev, -2, -4),
+    free(:elsa, -2, -5),
+    free(:finn, -1, -5),
+    statue(:gus, -1, -4),
+  ]
+  go = Go { turn: 18, eye: spot(-1, 6), facing: :south, hiders, child: :elsa }
+  expect go.moves(:loyal).has(step(-2, -5))
+}

@@ -27,6 +27,7 @@ pub fn choose_move(round: Round, at: Size, temper: Temper, edit rng: random.Rng)
   require round.stage == :step(at)
 
   claim not risks_the_round(round, at, destination(round, at, result))
+  claim not is_vain_sacrifice(round, at, destination(round, at, result))
 
   to = choose_step(round, at, temper, edit rng)
   if to == round.hiders[at].spot and best_rescue(round, at, temper) is some((attempt, _)) {

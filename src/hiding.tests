@@ -1,6 +1,8 @@
 import ./plain { Heading }
+import ./referee
 import ./round { round_at }
 import ./scenes { free, scene, spot, statue }
+import ./verdicts { Fate }
 
 // The step that the hider at `at` chooses, once those before them have stood still.
 fn chosen(take hiders: List<Hider>, at: Size, temper: Temper) -> Spot {
@@ -192,4 +194,53 @@ test "a loyal child still gives herself up to hide someone" {
   ]
   go = Go { turn: 18, eye: spot(-1, 6), facing: :south, hiders, child: :elsa }
   expect go.moves(:loyal).has(step(-2, -5))
+}
+
+// Late in a round, with the hiders huddled anywhere on the plain, and about half of them caught.
+fn huddle(edit rng: random.Rng) -> Go {
+  [eye, heart] = rng.sample(plain.spots, 2) else panic("two were drawn")
+  spots = rng.sample(heart.within(2).filter(place => place != eye), Child.all.size)
+  mover = Child.all[rng.below(Child.all.size)]
+  hiders = Child.all.map(child => Hider {
+    child,
+    spot: spots[Int(child)],
+    is_caught: child != mover and rng.below(2) == 0,
+  })
+
+  Go { turn: 20 - rng.below(3), eye, facing: Heading.all[rng.below(8)], hiders, child: mover }
+}
+
+// What the referee finds for `child` at each look, if the mover goes to `to` and nobody else moves.
+fn Go.fates(self, to: Spot, child: Child) -> List<Fate> {
+  var lineup = copy @hiders
+  lineup[Int(@child)].spot = to
+  [-1, 0, 1].map(eighths => {
+    look = Pose { spot: @eye, facing: @facing.turned(eighths) }
+    referee.fate(look, @hiders, lineup, lineup[Int(child)])
+  })
+}
+
+fn Go.catches(self, to: Spot) -> Int { @fates(to, @child).count(fate => fate is :caught(_)) }
+
+// Whether any look would name the mover as a free child's cover, or as their traitor.
+fn Go.would_be_named(self, to: Spot) -> Bool {
+  @hiders.filter(hider => not hider.is_caught).any(hider => {
+    @fates(to, hider.child)
+      .any(fate => fate is :hidden(named) | :caught(named) and named.has(@child))
+  })
+}
+
+test "a child who could be safe only faces certain capture to hide or betray someone" (seed: Int) {
+  var rng = random.new(seed)
+  for _ in 0..100 {
+    go = huddle(edit rng)
+    (round, at) = (go.round(), Int(go.child))
+    here = go.hiders[at].spot
+    open = here.within(1).filter(to => round.step_refusal(at, to) is none)
+    if open.all(to => go.catches(to) > 0) { continue }
+    for temper in Temper.all {
+      to = if choose_move(round, at, temper, edit rng) is :step(place) { place } else { here }
+      expect go.catches(to) < 3 or go.would_be_named(to)
+    }
+  }
 }

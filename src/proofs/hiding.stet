@@ -33,3 +33,24 @@ pub spec fn can_save_the_round(round: Round, at: Size) -> Bool {
 spec fn risks_the_round(round: Round, at: Size, to: Spot) -> Bool {
   can_save_the_round(round, at) and not is_safe(round, at, to)
 }
+
+spec fn is_doomed(round: Round, at: Size, to: Spot) -> Bool {
+  every look in looks(round.seeker) { would_catch(round, look, at, to) }
+}
+
+spec fn covers_a_free_child(round: Round, at: Size, spot: Spot) -> Bool {
+  any other, hider in round.hiders {
+    other != at
+      and not hider.is_caught
+      and hides(round.seeker.spot, round.hiders[at].child.at(spot), hider.figure())
+  }
+}
+
+// They could be safe, but go where they're sure to be caught, and are nobody's cover before or
+// after.
+spec fn is_vain_sacrifice(round: Round, at: Size, to: Spot) -> Bool {
+  has_safe_move(round, at)
+    and is_doomed(round, at, to)
+    and not covers_a_free_child(round, at, round.hiders[at].spot)
+    and not covers_a_free_child(round, at, to)
+}

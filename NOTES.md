@@ -29,6 +29,8 @@
     been caught.
 12. A call is only talk. It changes no walk, step, look or score.
 13. The last free computer hider is never caught in turn 20 when they had a safe move.
+14. A computer hider with a safe move never walks into certain capture, unless it could hide or
+    betray someone.
 
 ## Other rules
 - A game is one round, on a plain of 19 by 15 spots that nobody can leave. A diagonal step is one
@@ -46,6 +48,9 @@
 - Each try is judged by itself, so one rescuer can fail while another frees the same child. Failed
   tries are listed by rescuer, and the rescues under a map by caught child, smallest first.
 - The advice shows a rescue as +0 to one who betrayed that child at their latest catch.
+- A computer hider with a safe move only makes a doomed one if some look would then name them as a
+  free child's cover or traitor. It isn't enough to be cover for a child whom no look has in view,
+  or to step away from one who has other cover.
 - The computer seeker hunts a child whom it finds missing, and keeps searching when it remembers
   catching all seven. It stays off the spot where it last saw a child until it's sure that they've
   gone, since they may only be hidden.

@@ -69,6 +69,7 @@ fn sensible_steps(round: Round, at: Size) -> List<Spot> {
   claim not result.is_empty()
   claim every to in result { round.step_refusal(at, to) is none }
   claim every to in result { not risks_the_round(round, at, to) }
+  claim every to in result { not is_vain_sacrifice(round, at, to) }
 
   open = open_steps(round, at)
   safe = open.filter(to => risk(round, at, to) == 0)
@@ -77,15 +78,31 @@ fn sensible_steps(round: Round, at: Size) -> List<Spot> {
   is_last_free = every other, hider in round.hiders { other == at or hider.is_caught }
   if is_last_free and round.turn == last_turn { return safe }
 
-  open
+  for_sure = looks(round.seeker).size
+  open.filter(to => risk(round, at, to) < for_sure or hides_or_betrays(round, at, to))
 }
 
 // How many of the looks would catch the hider at that spot, if nobody else moves.
 fn risk(round: Round, at: Size, to: Spot) -> Int {
   claim (result == 0) == is_safe(round, at, to)
+  claim (result < looks(round.seeker).size) == not is_doomed(round, at, to)
 
   lineup = after_step(round, at, to)
   looks(round.seeker).count(look => is_seen(look, lineup, lineup[at]))
+}
+
+// Whether the step would hide or betray a free child at any of the looks, if nobody else moves.
+fn hides_or_betrays(round: Round, at: Size, to: Spot) -> Bool {
+  claim if result {
+    covers_a_free_child(round, at, round.hiders[at].spot) or covers_a_free_child(round, at, to)
+  }
+
+  (eye, hider, lineup) = (round.seeker.spot, round.hiders[at], after_step(round, at, to))
+  others = lineup.filter(other => not other.is_caught and other.child != hider.child)
+  others.any(other => looks(round.seeker).any(look => {
+    (look.has_in_view(other.spot) and hides(eye, hider.child.at(to), other.figure()))
+      or (is_seen(look, lineup, other) and hides(eye, hider.figure(), other.figure()))
+  }))
 }
 
 fn after_step(round: Round, at: Size, to: Spot) -> List<Hider> {

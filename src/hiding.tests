@@ -210,6 +210,12 @@ fn huddle(edit rng: random.Rng) -> Go {
   Go { turn: 20 - rng.below(3), eye, facing: Heading.all[rng.below(8)], hiders, child: mover }
 }
 
+fn Go.steps(self) -> List<Spot> {
+  @hiders[Int(@child)].spot.within(1).filter(to => {
+    to != @eye and @hiders.all(hider => hider.child == @child or hider.spot != to)
+  })
+}
+
 // What the referee finds for `child` at each look, if the mover goes to `to` and nobody else moves.
 fn Go.fates(self, to: Spot, child: Child) -> List<Fate> {
   var lineup = copy @hiders
@@ -236,11 +242,28 @@ test "a child who could be safe only faces certain capture to hide or betray som
     go = huddle(edit rng)
     (round, at) = (go.round(), Int(go.child))
     here = go.hiders[at].spot
-    open = here.within(1).filter(to => round.step_refusal(at, to) is none)
-    if open.all(to => go.catches(to) > 0) { continue }
+    if go.steps().all(to => go.catches(to) > 0) { continue }
     for temper in Temper.all {
       to = if choose_move(round, at, temper, edit rng) is :step(place) { place } else { here }
       expect go.catches(to) < 3 or go.would_be_named(to)
     }
+  }
+}
+
+test "a step is only ruled out where the referee finds that it throws the round away" (seed: Int) {
+  var rng = random.new(seed)
+  for _ in 0..100 {
+    go = huddle(edit rng)
+    is_last = go.turn == 20 and go.hiders.count(hider => not hider.is_caught) == 1
+    open = go.steps()
+    expected = if open.all(to => go.catches(to) > 0) {
+      open
+    } else if is_last {
+      open.filter(to => go.catches(to) == 0)
+    } else {
+      open.filter(to => go.catches(to) < 3 or go.would_be_named(to))
+    }
+
+    expect sensible_steps(go.round(), Int(go.child)) == expected
   }
 }

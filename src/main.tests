@@ -235,7 +235,7 @@ test "a watcher reads what really happened, and the seeker moves as if the unsee
 test "each kind of ending is told truly" with scenarios {
   (seed, ending) = each(
     (1, "It's suppertime, with 5 of 7 caught. Ben wins!"),
-    (1736, "Ada, Dev and Gus share the win!"),
+    (1824, "Elsa, Finn and Gus share the win!"),
     (8, "by turn 6. The seeker wins!"),
     (2, "by turn 20. The seeker wins!"),
   )

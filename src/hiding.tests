@@ -267,3 +267,34 @@ test "a step is only ruled out where the referee finds that it throws the round 
     expect sensible_steps(go.round(), Int(go.child)) == expected
   }
 }
+
+// Only the southwest look would let Elsa free Gus, and the other two would catch her.
+fn elsa_at_risk() -> Go {
+  hiders = [
+    statue(:ada, -3, -3),
+    free(:ben, 0, -4),
+    free(:cleo, 1, -4),
+    statue(:dev, -1, -3),
+    free(:elsa, 2, -4),
+    statue(:finn, 0, -3),
+    statue(:gus, 1, -5),
+  ]
+  Go { turn: 7, eye: spot(-1, 1), facing: :south, hiders, child: :elsa }
+}
+
+test "a loyal child tries a rescue that just one look allows, though a step is safe" {
+  go = elsa_at_risk()
+  expect go.catches(spot(2, -5)) == 0
+  expect go.moves(:loyal) == [:free(:gus)]
+  for move in go.moves(each(:timid, :bold, :sly)) { expect move is :step(_) }
+}
+
+test "that look frees him, and either of the others catches her" {
+  var round = elsa_at_risk().round()
+  round.try_to_free(Int(Child.gus))
+  facing = each(Heading.southwest, :south, :southeast)
+  _ = round.look(facing)
+  for child in [Child.elsa, :gus] {
+    expect round.hiders[Int(child)].is_caught == (facing != :southwest)
+  }
+}

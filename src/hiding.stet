@@ -5,7 +5,7 @@ part proofs/hiding
 import random
 import ./children { Child, Hider }
 import ./plain { Spot }
-import ./round { Attempt, Round, hider_paces, last_turn, looks }
+import ./round { Attempt, Round, goes_unseen, hider_paces, is_within_reach, last_turn, looks }
 import ./scores { betrayal_points, creeping_points, reward, shelter_points }
 import ./sight { Figure, Pose, hides }
 import ./verdicts { is_covered, is_seen }
@@ -28,6 +28,15 @@ pub fn choose_move(round: Round, at: Size, temper: Temper, edit rng: random.Rng)
 
   claim not risks_the_round(round, at, destination(round, at, result))
   claim not is_vain_sacrifice(round, at, destination(round, at, result))
+  claim if temper is :loyal and could_rescue(round, at) {
+    result is :free(_) or risks_the_round(round, at, round.hiders[at].spot)
+  }
+
+  claim if result is :free(child) {
+    any captive, hider in round.hiders {
+      hider.child == child and is_worth_trying(round, Attempt { rescuer: at, captive }, temper)
+    }
+  }
 
   to = choose_step(round, at, temper, edit rng)
   if to == round.hiders[at].spot and best_rescue(round, at, temper) is some((attempt, _)) {
@@ -139,6 +148,12 @@ fn worth_as_rescuer(round: Round, at: Size, to: Spot, temper: Temper) -> F64 {
 
 // The best of the rescues that have good enough odds, and what it's worth.
 fn best_rescue(round: Round, at: Size, temper: Temper) -> (Attempt, F64)? {
+  claim if result is some((attempt, _)) {
+    attempt.rescuer == at and is_worth_trying(round, attempt, temper)
+  }
+
+  claim if temper is :loyal and could_rescue(round, at) { result is not none }
+
   open = looks(round.seeker)
   hopeful = round.open_rescues(at).filter_map(attempt => {
     outcomes = open.map(look => round.judge_rescue(look, attempt))

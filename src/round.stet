@@ -98,7 +98,7 @@ spec fn is_within_a_pace(from: Spot, to: Spot) -> Bool {
   -1 <= to.east - from.east <= 1 and -1 <= to.north - from.north <= 1
 }
 
-spec fn is_within_reach(hiders: [Hider], attempt: Attempt) -> Bool {
+pub spec fn is_within_reach(hiders: [Hider], attempt: Attempt) -> Bool {
   attempt.rescuer < hiders.size
     and attempt.captive < hiders.size
     and not hiders[attempt.rescuer].is_caught
@@ -115,7 +115,7 @@ spec fn is_rescued(look: Pose, hiders: [Hider], attempts: [Attempt], at: Int) ->
   any attempt in attempts { attempt.captive == at and goes_unseen(look, hiders, attempt) }
 }
 
-spec fn goes_unseen(look: Pose, hiders: [Hider], attempt: Attempt) -> Bool {
+pub spec fn goes_unseen(look: Pose, hiders: [Hider], attempt: Attempt) -> Bool {
   every at, hider in hiders {
     if at == attempt.rescuer or at == attempt.captive { not is_in_plain_sight(look, hiders, hider) }
   }

@@ -54,3 +54,20 @@ spec fn is_vain_sacrifice(round: Round, at: Size, to: Spot) -> Bool {
     and not covers_a_free_child(round, at, round.hiders[at].spot)
     and not covers_a_free_child(round, at, to)
 }
+
+spec fn would_free(round: Round, look: Pose, attempt: Attempt) -> Bool {
+  is_within_reach(round.hiders, attempt) and goes_unseen(look, round.hiders, attempt)
+}
+
+spec fn could_rescue(round: Round, at: Size) -> Bool {
+  any attempt: Attempt { attempt.rescuer == at and could_work(round, attempt) }
+}
+
+spec fn could_work(round: Round, attempt: Attempt) -> Bool {
+  any look in looks(round.seeker) { would_free(round, look, attempt) }
+}
+
+spec fn is_worth_trying(round: Round, attempt: Attempt, temper: Temper) -> Bool {
+  could_work(round, attempt)
+    and (temper is :loyal or every look in looks(round.seeker) { would_free(round, look, attempt) })
+}

@@ -31,6 +31,7 @@
 13. The last free computer hider is never caught in turn 20 when they had a safe move.
 14. A computer hider with a safe move never walks into certain capture, unless it could hide or
     betray someone.
+15. A loyal child tries a rescue whenever a look would allow it, unless rule 13 forbids it.
 
 ## Other rules
 - A game is one round, on a plain of 19 by 15 spots that nobody can leave. A diagonal step is one

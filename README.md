@@ -31,6 +31,11 @@ The seeker wins by having all seven caught at once. Otherwise the top score wins
 children will sidestep for the points, loyal ones try not to, and timid ones care nothing for those
 points.
 
+Whatever their temper, computer hiders don't throw the round away. They judge a move as the advice
+does, over the three looks and supposing that nobody else moves. It's *safe* if no look would catch
+them, and *doomed* if all three would. One who has a safe move only makes a doomed one to hide or
+betray someone, and in turn 20 the last free child always makes a safe move if there is one.
+
 ## Rescues
 In place of a step, a hider can type `free ben`, and stay put. Ben has to be caught and one pace
 away, and can be of any size. The look is judged and scored with Ben still caught, and still cover.
@@ -43,15 +48,15 @@ looks would spoil it if nobody else moves. Hiders and watchers read who freed wh
 A human seeker only reads "FREED". The computer seeker is told nothing, and has to find a child
 missing.
 
-Computer children rescue too. Loyal ones make for the caught, and try if any look would allow it.
-The others try only when no look would spoil it. test/balance.sh measures 200 watched rounds, with
-seeds 1 to 200:
+Computer children rescue too. Loyal ones make for the caught, and try if any look would allow it,
+even at a risk to themselves, unless they have to step to safety in turn 20. The others try only
+when no look would spoil it. test/balance.sh measures 200 watched rounds, with seeds 1 to 200:
 
 | Figure | Measured | Wanted |
 |-|-|-|
-| Children freed in a round, on average | 2.95 | at least 2 |
-| Successful rescues per child in a round | loyal 0.74, bold 0.51, timid 0.48, sly 0.44 | most by the loyal |
-| Rounds that the seeker wins | 42 of 200 | at least 20 |
+| Children freed in a round, on average | 2.92 | at least 2 |
+| Successful rescues per child in a round | loyal 0.69, bold 0.51, timid 0.51, sly 0.45 | most by the loyal |
+| Rounds that the seeker wins | 38 of 200 | at least 20 |
 
 ## The seeker's call
 After each look that doesn't end the round, the computer seeker says whom it's after:

@@ -22,7 +22,8 @@ pub table Temper | fear: F64 | spite: F64 | devotion: F64 | odds: Int {
 
 pub type Move = step(Spot) | free(Child)
 
-// A hider who stays put tries a rescue too, if there's one that's worth their while.
+// A hider who stays put tries a rescue too, if there's one that's worth their while. A loyal one
+// stays put for it, whatever a step would be worth, unless that would throw the round away.
 pub fn choose_move(round: Round, at: Size, temper: Temper, edit rng: random.Rng) -> Move {
   require round.stage == :step(at)
 
@@ -38,8 +39,10 @@ pub fn choose_move(round: Round, at: Size, temper: Temper, edit rng: random.Rng)
     }
   }
 
+  here = round.hiders[at].spot
   to = choose_step(round, at, temper, edit rng)
-  if to == round.hiders[at].spot and best_rescue(round, at, temper) is some((attempt, _)) {
+  would_stay = to == here or (temper is :loyal and sensible_steps(round, at).has(here))
+  if would_stay and best_rescue(round, at, temper) is some((attempt, _)) {
     return :free(round.hiders[attempt.captive].child)
   }
 
@@ -79,6 +82,9 @@ fn sensible_steps(round: Round, at: Size) -> List<Spot> {
   claim every to in result { round.step_refusal(at, to) is none }
   claim every to in result { not risks_the_round(round, at, to) }
   claim every to in result { not is_vain_sacrifice(round, at, to) }
+
+  spec here = round.hiders[at].spot
+  claim result.has(here) or risks_the_round(round, at, here) or is_doomed(round, at, here)
 
   open = open_steps(round, at)
   safe = open.filter(to => risk(round, at, to) == 0)

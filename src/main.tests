@@ -211,7 +211,8 @@ test "a freed child isn't called for until the seeker finds them missing" with s
 test "a seeker who remembers catching all seven calls for those out of sight" with scenarios {
   with_game(() => {
     turns = turns_of(retold(82, narrator.watch(82, skip_at: 1)))
-    expect turns[15].ends_with(call("Ben")) and turns[17].ends_with(call("Ben, Elsa and Finn"))
+    expect turns[10].ends_with(call("Ada, Ben and Cleo"))
+      and turns[12].ends_with(call("Ada and Ben"))
   })
 }
 

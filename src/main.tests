@@ -66,6 +66,8 @@ test "the help explains rescues, the call and the advice, in 80 columns" with sc
       "5 for freeing",
       "caught are still cover",
       "seeker calls out",
+      "leave out a freed child",
+      "name a caught child who only seems to be missing",
       `"behind`,
       `"exposes`,
       `"-"`,
@@ -206,6 +208,19 @@ test "a freed child isn't called for until the seeker finds them missing" with s
     for turn in turns[13..16] { expect turn.ends_with(call("Ben and Dev")) }
     expect turns[16].ends_with(call("Ben, Dev and Elsa"))
   })
+}
+
+test "a caught child can be called for, though nobody has been freed" with scenarios {
+  with_game(() => {
+    turns = turns_of(transcript("watch\nskip\n", seed: 21))
+    expect turns[1..=4].all(turn => not turn.contains("FREED"))
+    expect is_shown_caught(turns[4], :cleo) and turns[4].ends_with(call("Ada, Cleo, Dev and Finn"))
+  })
+}
+
+fn is_shown_caught(turn: Str, child: Child) -> Bool {
+  row = turn.lines().first_where(line => line.starts_with("  {child.title} (")) else panic("no row")
+  row.contains("CAUGHT") or row.contains("(standing still)")
 }
 
 test "a seeker who remembers catching all seven calls for those out of sight" with scenarios {

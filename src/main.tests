@@ -218,9 +218,30 @@ test "a caught child can be called for, though nobody has been freed" with scena
   })
 }
 
+fn row_of(turn: Str, child: Child) -> Text {
+  turn.lines().first_where(line => line.starts_with("  {child.title} (")) else panic("no row")
+}
+
 fn is_shown_caught(turn: Str, child: Child) -> Bool {
-  row = turn.lines().first_where(line => line.starts_with("  {child.title} (")) else panic("no row")
-  row.contains("CAUGHT") or row.contains("(standing still)")
+  ["CAUGHT", "(standing still)"].any(words => row_of(turn, child).contains(words))
+}
+
+test "whenever a call is wrong, it's in a way that the help gives" (seed: Int) with scenarios {
+  with_game(() => {
+    turns = turns_of(transcript("watch\nskip\n", seed))
+    help = turns[0]
+    for at, turn in turns {
+      (_, some(named)) = turn.cut_text("I'm coming for") else continue
+      for child in Child.all {
+        (is_named, is_caught) = (named.contains(child.title), is_shown_caught(turn, child))
+        if is_named and is_caught { expect help.contains("name a caught child") }
+        if not is_named and not is_caught {
+          expect turns[1..=at].any(earlier => row_of(earlier, child).contains("FREED"))
+          expect help.contains("leave out a freed child")
+        }
+      }
+    }
+  })
 }
 
 test "a seeker who remembers catching all seven calls for those out of sight" with scenarios {

@@ -1,9 +1,7 @@
 # Notes
 
 ## Open questions
-- Should the seeker's call name exactly the children who are free? It could only do that by knowing
-  of rescues that it hasn't seen, which rule 5 forbids. So it names those whom it thinks it still
-  has to catch, and after a rescue, or when a caught child seems to be missing, it can be wrong.
+None.
 
 ## Rules that must always hold
 1. I'm caught only when the seeker has a clear sight line to me, inside their view, and then I

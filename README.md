@@ -144,4 +144,5 @@ ask for moves that are allowed.
 - How well the computer children play and rescue, where they start, and the commands.
 
 The help is tested for its width and for mentioning rescues, caught cover, the call and the advice's
-words. Its wording isn't checked against the rules.
+words. It also has to give each way that a call goes wrong in watched rounds. The rest of its
+wording isn't checked against the rules.

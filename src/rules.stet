@@ -16,7 +16,9 @@ pub fn rules() -> Text {
     A graze goes to the hider, at a shoulder or at the edge of the view.
     The caught are still cover.
     Between turns, a computer seeker calls out whom it thinks it still has to catch.
-    It isn't told of rescues, so it can be wrong.
+    It only knows what it has seen, so a call can be wrong in two ways:
+      it can leave out a freed child, since it isn't told of rescues
+      it can name a caught child who only seems to be missing
 
     In place of a step, a hider may try to free a caught child who's one pace away,
     by typing free and their name. It works if that look sees neither of the two.

@@ -65,8 +65,10 @@ After each look that doesn't end the round, the computer seeker says whom it's a
 
 It goes by what it has seen, so it can be wrong, and the rows above it have the truth. A freed child
 isn't named until the seeker finds them missing, and a caught child who only seems to be missing is.
-If it remembers catching all seven and the round goes on, it names everyone whom it can't see. The
-call is only talk, and a human seeker makes none.
+It also goes by where it remembers the caught to be, so it can overlook a freed child's empty spot
+that's in view, as with Ben in turn 15 of `--seed 173`. If it remembers catching all seven and the
+round goes on, it names everyone whom it can't see. The call is only talk, and a human seeker makes
+none.
 
 ## What's proved
 A child is *in plain sight* when they're in the seeker's view and nobody blocks the line to them.

@@ -218,6 +218,15 @@ test "a caught child can be called for, though nobody has been freed" with scena
   })
 }
 
+test "a freed child isn't called for, though their empty spot is in view" with scenarios {
+  with_game(() => {
+    // The seeker last saw Ben three paces east of the middle and four south, just east of Cleo.
+    turn = turns_of(transcript("watch\n" + "\n".repeat(15), seed: 173))[15]
+    expect turn.contains("| . . . . # # d # # # # C . . . .       |")
+    expect not is_shown_caught(turn, :ben) and turn.contains(call("Ada"))
+  })
+}
+
 fn row_of(turn: Str, child: Child) -> Text {
   turn.lines().first_where(line => line.starts_with("  {child.title} (")) else panic("no row")
 }

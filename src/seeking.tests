@@ -152,6 +152,13 @@ test "it's after a caught child who only seems to be missing" {
   expect quarry_after([:ada, :gus], [(:north, [ada]), (:north, [ada, gus])]) == [:ada, :gus]
 }
 
+test "it overlooks an empty spot in view, if it remembers a caught child who'd hide it" {
+  // Both are freed and gone by the last look. Gus's spot is out of view, so he isn't missed.
+  (ada, gus) = (statue(:ada, 1, 1), statue(:gus, 1, 0))
+  looks: List<(Heading, List<Hider>)> = [(:north, [ada]), (:east, [ada, gus]), (:north, [])]
+  expect quarry_after([:ada, :ben, :gus], looks) == [:ben]
+}
+
 test "when it remembers catching everyone, it's after all those whom it can't see" {
   (ada, ben, gus) = (statue(:ada, 2, -3), statue(:ben, -2, -3), statue(:gus, 0, 3))
   freed = free(:ben, -2, -3)

@@ -108,6 +108,14 @@ Scores
 - When a look's points are added, each child's total rises by just their own. The leaders are
   exactly those whom nobody outscores.
 
+The computer hiders, whatever their luck
+- In turn 20, the last free one makes a safe move if there is one, and so isn't caught.
+- One who has a safe move only chooses a doomed one if they stand, or would then stand, as a free
+  child's cover. That it would really hide or betray that child is only tested.
+- A loyal one chooses a rescue whenever a look would allow it, unless the rule for turn 20 has them
+  step to safety. Nobody chooses one that no look would allow, and the other tempers only choose
+  one that no look would spoil.
+
 The computer seeker
 - It starts with no idea where anyone is: every spot is as likely as any other.
 - After each look it's told only where it stands, which way it faces, and who's in plain sight and
@@ -143,7 +151,8 @@ ask for moves that are allowed.
 - That the computer seeker moves just as one does whose plain holds only the children in sight.
 - That it hunts a missing child, searches on when it remembers catching all seven, and never loses
   track of a caught child.
-- How well the computer children play and rescue, where they start, and the commands.
+- That a computer hider may still give themselves up to hide or betray someone.
+- How well the computer children otherwise play and rescue, where they start, and the commands.
 
 The help is tested for its width and for mentioning rescues, caught cover, the call and the advice's
 words. It also has to give each way that a call goes wrong in watched rounds. The rest of its

@@ -67,6 +67,7 @@ spec fn could_work(round: Round, attempt: Attempt) -> Bool {
   any look in looks(round.seeker) { would_free(round, look, attempt) }
 }
 
+// One look that would allow it is enough for a loyal child, and the others need all three.
 spec fn is_worth_trying(round: Round, attempt: Attempt, temper: Temper) -> Bool {
   could_work(round, attempt)
     and (temper is :loyal or every look in looks(round.seeker) { would_free(round, look, attempt) })

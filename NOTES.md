@@ -21,15 +21,14 @@ None.
    accepted, and one that's refused changes nothing.
 9. What I read is true: the maps, the advice, the next looks and the scores. A map marks cover for
    a child only behind a larger one.
-10. The computer seeker makes exactly one call after each look that doesn't end the round. It names
-    at least one child, and fits 80 columns.
-11. A call never names a child who's standing in plain sight, and names every child who has never
-    been caught.
-12. A call is only talk. It changes no walk, step, look or score.
-13. The last free computer hider is never caught in turn 20 when they had a safe move.
-14. A computer hider with a safe move never walks into certain capture, unless it could hide or
-    betray someone.
-15. A loyal child tries a rescue whenever a look would allow it, unless rule 13 forbids it.
+10. The computer seeker makes exactly one call after each look that doesn't end the round, in 80
+    columns. It names at least one child, nobody who's standing in plain sight, and everyone who has
+    never been caught. It's only talk, and changes no walk, step, look or score.
+11. The last free computer hider is never caught in turn 20 when they had a safe move.
+12. A computer hider with a safe move only makes a doomed one if some look would then name them as a
+    free child's cover or traitor. It isn't enough to be cover for a child whom no look has in view,
+    or to step away from one who has other cover.
+13. A loyal child tries a rescue whenever a look would allow it, unless rule 11 forbids it.
 
 ## Other rules
 - A game is one round, on a plain of 19 by 15 spots that nobody can leave. A diagonal step is one
@@ -47,26 +46,17 @@ None.
 - Each try is judged by itself, so one rescuer can fail while another frees the same child. Failed
   tries are listed by rescuer, and the rescues under a map by caught child, smallest first.
 - The advice shows a rescue as +0 to one who betrayed that child at their latest catch.
-- A computer hider with a safe move only makes a doomed one if some look would then name them as a
-  free child's cover or traitor. It isn't enough to be cover for a child whom no look has in view,
-  or to step away from one who has other cover.
-- The computer seeker hunts a child whom it finds missing, and keeps searching when it remembers
-  catching all seven. It stays off the spot where it last saw a child until it's sure that they've
-  gone, since they may only be hidden.
-- A call names those whom the seeker is hunting. A freed child is left out until it finds them
-  missing, and a caught child who only seems to be missing is named until it sees them again.
-- When the seeker remembers catching all seven and the round goes on, its call names everyone whom
-  that look didn't see.
+- The computer seeker stays off the spot where it last saw a child until it's sure that they've
+  gone, since they may only be hidden. It hunts and names a child who seems to be missing until it
+  sees them again.
 - A caught hider can win on points, and a tie is shared.
 - The map for a hider's step shows their own cover. Any other map shows the cover for the smallest
   free child, or for Ada once everyone is caught.
 - The advice shows the least that a step scores for creeping if the hider stays free, so it's only
-  doubled when all three looks have the spot in view. It leaves out points for hiding or betraying,
-  and shows no range.
-- The map and the advice beside it fit in 80 columns. Five or more initials are run together.
+  doubled when all three looks have the spot in view. It leaves out points for hiding or betraying.
+- In the advice, five or more initials are run together, so that it fits in 80 columns.
 - The final scores run from the highest down, with the smaller child first in a tie.
 - A human seeker is shown no scores and no free hider's place until the round ends. They're told
-  who hid whom, by name and never by place, and who was freed, but not by whom or who failed. The
-  computer seeker is told none of that.
+  who hid whom, by name and never by place.
 - A move that's refused or not understood costs no turn. The end of the input quits, with exit
   code 0.

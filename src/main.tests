@@ -361,3 +361,67 @@ test "a seeker is stopped by the edge and by a caught child, and hears who is fr
     expect told.contains(" FREED\n")
   })
 }
+
+test "a question mark asks for help" with scenarios {
+  with_game(() => {
+    expect transcript("?\nada\n?\n") == transcript("help\nada\nhelp\n")
+  })
+}
+
+test "anything but skip alone watches the next turn" with scenarios {
+  with_game(() => {
+    game = transcript("watch\nbanana\nskip now\n")
+    expect game == transcript("watch\n\n\n") and game.ends_with("You go home early.\n")
+    turns = turns_of(game)[1..]
+    expect turns.size == 3
+    for turn in turns {
+      expect turn.contains("+---") and turn.contains("Press Enter")
+    }
+  })
+}
+
+test "a heading can be typed in full" with scenarios {
+  with_game(() => {
+    expect transcript("dev\nsouthwest\nnorth\n") == transcript("dev\nsw\nn\n")
+  })
+}
+
+test "a line can end in CR LF, and the last needs no ending" with scenarios {
+  with_game(() => {
+    expect transcript("dev\r\nsw\r\nn") == transcript("dev\nsw\nn\n")
+  })
+}
+
+// What a seeker who faces that way reads from their first prompt of the turn on, if those are the
+// replies and then their input ends.
+fn asked_again(facing: Str, replies: [Str]) -> Text {
+  question = "Your step and look? (such as sw left, stay right, or e to keep facing {facing})\n"
+  question + replies.map(reply => "{reply}\n{question}").join("") + "You go home early.\n"
+}
+
+test "a walk off the plain is refused for that, though it turns too far as well" with scenarios {
+  with_game(() => {
+    turns = turns_of(transcript("seeker\n" + "n\n".repeat(7) + "n s\n"))
+    expect turns.size == 9
+    expect turns[8].ends_with("---+\n" + asked_again("n", ["That's off the plain."]))
+  })
+}
+
+test "turning too far is refused for that, though a caught child is in the way" with scenarios {
+  with_game(() => {
+    // The round needs a caught child just south of the seeker, who faces southwest in turn 4.
+    turns = turns_of(transcript("seeker\n" + "s left\n".repeat(3) + "s n\ns left\n", seed: 1))
+    replies = ["You can't turn that far.", "Ben is standing there."]
+    expect turns.size == 5 and turns[4].ends_with("---+\n" + asked_again("sw", replies))
+  })
+}
+
+test "a seed that's made up is printed, and repeats the round" with scenarios {
+  with_game(() => {
+    game = run_command("", input: "watch\nskip\n")
+    title = game.stdout.lines()[0]
+    seed = title.strip_prefix("NOTHING TO HIDE BEHIND (seed ")?.strip_suffix(")")?.to_int()
+      else panic("the title names no seed")
+    expect game.exit_code == 0 and game.stdout == transcript("watch\nskip\n", seed)
+  })
+}

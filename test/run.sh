@@ -18,9 +18,11 @@ for seed in 1 2 3 4 5 6 7 8; do
   for child in ada dev gus; do play "$seed" "$child" 'n\nstay\nsw\n'; done
 done
 
-# With no seed, it makes one up.
+# With no seed, it makes one up, and that seed repeats the round.
 printf 'watch\nskip\n' | "$PROGRAM" > out
 grep -q 'Final scores' out
+seed=$(sed -n '1s/.*(seed \([0-9]*\))$/\1/p' out)
+printf 'watch\nskip\n' | "$PROGRAM" --seed "$seed" | cmp - out
 
 # A huge line and bytes that aren't text are only mistakes.
 { head -c 10000000 /dev/zero | tr '\0' x; printf '\n\377\376\n'; } | "$PROGRAM" > out

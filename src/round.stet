@@ -75,88 +75,6 @@ fn stand_apart(seeker: Spot, hiders: [Hider]) -> Bool {
   }
 }
 
-spec fn nobody_is_caught_or_freed(before: [Hider], after: [Hider]) -> Bool {
-  after.size == before.size and every at, hider in after { hider.is_caught == before[at].is_caught }
-}
-
-pub spec fn has_same_standing(before: Round, after: Round) -> Bool {
-  after.catches == before.catches
-    and nobody_is_caught_or_freed(before.hiders, after.hiders)
-    and every at, hider in after.hiders { hider.child == before.hiders[at].child }
-}
-
-pub spec fn Round.has_everyone(self) -> Bool {
-  @hiders.size == Child.all.size and every at, hider in @hiders { Int(hider.child) == at }
-}
-
-pub spec fn Round.has_never_caught(self, child: Child) -> Bool {
-  every verdict in @catches { verdict.child != child }
-}
-
-// This leaves out `paces_to` and the constants above, so that a slip in those can't change it too.
-spec fn is_within_a_pace(from: Spot, to: Spot) -> Bool {
-  -1 <= to.east - from.east <= 1 and -1 <= to.north - from.north <= 1
-}
-
-pub spec fn is_within_reach(hiders: [Hider], attempt: Attempt) -> Bool {
-  attempt.rescuer < hiders.size
-    and attempt.captive < hiders.size
-    and not hiders[attempt.rescuer].is_caught
-    and hiders[attempt.captive].is_caught
-    and is_within_a_pace(hiders[attempt.rescuer].spot, hiders[attempt.captive].spot)
-}
-
-spec fn has_had_go(stage: Stage, at: Int) -> Bool {
-  stage is :look or (stage is :step(next) and at < next)
-}
-
-// Whether someone tried to free the hider at position `at`, and the look saw neither of them.
-spec fn is_rescued(look: Pose, hiders: [Hider], attempts: [Attempt], at: Int) -> Bool {
-  any attempt in attempts { attempt.captive == at and goes_unseen(look, hiders, attempt) }
-}
-
-pub spec fn goes_unseen(look: Pose, hiders: [Hider], attempt: Attempt) -> Bool {
-  every at, hider in hiders {
-    if at == attempt.rescuer or at == attempt.captive { not is_in_plain_sight(look, hiders, hider) }
-  }
-}
-
-spec fn are_free_together(hiders: [Hider], one: Child, other: Child) -> Bool {
-  any first in hiders {
-    first.child == one and not first.is_caught and any second in hiders {
-      second.child == other and not second.is_caught and is_within_a_pace(first.spot, second.spot)
-    }
-  }
-}
-
-pub spec fn has_nobody_free_in_sight(seeker: Pose, hiders: [Hider]) -> Bool {
-  every hider in hiders {
-    hider.is_caught or not is_in_plain_sight(seeker, hiders, hider)
-  }
-}
-
-spec fn is_latest_traitor(catches: [Verdict], traitor: Child, victim: Child) -> Bool {
-  any at, verdict in catches {
-    verdict.child == victim
-      and (verdict.fate is :caught(traitors) and traitors.has(traitor))
-      and every later in at + 1..catches.size { catches[later].child != victim }
-  }
-}
-
-// Whether `stage` is the step of the first free hider at or after position `from`, or the look if
-// there's none.
-spec fn is_next_go(stage: Stage, hiders: [Hider], from: Int) -> Bool {
-  match stage {
-    :step(next) => from <= next and every at, hider in hiders {
-      if from <= at < next { hider.is_caught }
-    }
-    :look => every at, hider in hiders {
-      if from <= at { hider.is_caught }
-    }
-    :walk | :over => false
-  }
-}
-
 pub fn Round.new(seeker: Pose, take hiders: List<Hider>) -> Round {
   require stand_apart(seeker.spot, hiders)
   require every at in 1..hiders.size { hiders[at - 1].child.girth < hiders[at].child.girth }

@@ -1,6 +1,8 @@
 // The computer seeker. It's never handed the round: all that it learns comes through `notice`,
 // and from that it guesses where the others are. It isn't told of rescues, and can only suspect
 // them.
+part proofs/seeking
+
 import random
 import ./children { Child, Hider }
 import ./plain { Heading, Spot }
@@ -24,33 +26,6 @@ pub fn Seeker.new(pose: Pose, playing: [Child], take rng: random.Rng) -> Seeker 
   anywhere = List.filled(plain.spots.size, 1.0 / F64(plain.spots.size))
   hunches = playing.map(child => Hunch { child, chances: anywhere })
   Seeker { pose, hunches, rng }
-}
-
-// It knows of no caught child, and takes each free one to be as likely at one spot as at another.
-pub spec fn Seeker.knows_nothing(self) -> Bool {
-  every hunch in @hunches {
-    hunch.last_seen is none
-      and identical(hunch.still_caught, 0.0)
-      and every chance in hunch.chances { identical(chance, hunch.chances[0]) }
-  }
-}
-
-pub spec fn Seeker.has_yet_to_see(self, child: Child) -> Bool {
-  any hunch in @hunches { hunch.child == child and hunch.is_unsighted() }
-}
-
-pub spec fn Seeker.knows_of_everyone(self) -> Bool {
-  every child: Child {
-    any hunch in @hunches { hunch.child == child }
-  }
-}
-
-spec fn Hunch.is_unsighted(self) -> Bool {
-  @last_seen is none and (@still_caught == 0.0 or @still_caught.is_nan())
-}
-
-pub spec fn is_among(child: Child, hiders: [Hider]) -> Bool {
-  any hider in hiders { hider.child == child }
 }
 
 // How many children a look from this pose is expected to catch.
@@ -169,14 +144,6 @@ pub fn Seeker.notice(edit self, glimpse: Glimpse) {
     statues = @statues()
     @hunches[at].doubt_capture(@pose, statues)
     @hunches[at].rule_out(@pose, statues)
-  }
-}
-
-// Nobody is forgotten, and nobody is taken to be caught without having been seen.
-spec fn keeps_track(before: [Hunch], after: [Hunch], seen: [Hider]) -> Bool {
-  after.size == before.size and every at, hunch in before {
-    after[at].child == hunch.child
-      and if hunch.is_unsighted() and not is_among(hunch.child, seen) { after[at].is_unsighted() }
   }
 }
 

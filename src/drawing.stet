@@ -86,3 +86,14 @@ pub fn Picture.beside(self, notes: [Text]) -> Text {
 
   lines.join("\n")
 }
+
+// What the map's symbols mean.
+pub fn Picture.key(self) -> List<Text> {
+  var key: List<Text> = [
+    "@ seeker, A free, a caught",
+    if @looks.size == 1 { ". in view" } else { ". in one look, : in more" },
+    "# caught cover for {@measure.title}",
+  ]
+  if @hiders.any(hider => not hider.is_caught) { key.push("+ cover that can still move") }
+  key
+}

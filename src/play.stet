@@ -7,6 +7,7 @@ import ./children { Child }
 import ./commands { Role, parse_rescue, parse_role, parse_search, parse_stride }
 import ./contest { Contest, computer_seeker }
 import ./drawing { Picture, overview, seeker_view }
+import ./help { help_text }
 import ./reports {
   describe_call, describe_ending, describe_look, describe_look_to_seeker, describe_looks,
   describe_refusal, describe_walk,
@@ -14,7 +15,6 @@ import ./reports {
 import ./round {
   Glimpse, Round, can_swivel, has_nobody_free_in_sight, has_same_standing, last_turn, looks,
 }
-import ./rules { map_key, rules }
 import ./seeking { Seeker, is_among }
 import ./sight { Pose }
 import ./verdicts { is_in_plain_sight }
@@ -23,7 +23,7 @@ import ./verdicts { is_in_plain_sight }
 type Quit {}
 
 pub fn play(seed: Int) {
-  Console.print("NOTHING TO HIDE BEHIND (seed {seed})\n\n{rules()}")
+  Console.print("NOTHING TO HIDE BEHIND (seed {seed})\n\n{help_text()}")
   var input = io.stdin()
   play_role(seed, edit input) catch Quit(_) { Console.print("You go home early.") }
 }
@@ -165,7 +165,7 @@ fn hide_or_watch(seed: Int, player: Child?, edit input: io.Reader) {
   Console.print("\n" + describe_ending(contest, player))
 }
 
-fn show(picture: Picture) { Console.print(picture.beside(map_key(picture))) }
+fn show(picture: Picture) { Console.print(picture.beside(picture.key())) }
 
 // Returns the words of the reply in lower case, once it's neither help nor quit.
 fn ask(question: Str, edit input: io.Reader) -> List<Text> {
@@ -175,7 +175,7 @@ fn ask(question: Str, edit input: io.Reader) -> List<Text> {
     words: List<Text> = line.utf8_lossy().words().map(word => word.lower_ascii())
     match words {
       ["quit"] => fail Quit {}
-      ["help"] | ["?"] => Console.print(rules())
+      ["help"] | ["?"] => Console.print(help_text())
       else => return words
     }
   }
@@ -203,7 +203,7 @@ fn ask_step(edit contest: Contest, at: Size, edit input: io.Reader) {
 
   Console.print("The next look will be {describe_looks(contest.round.seeker)}.")
   advice = describe_steps(contest.round, at)
-  Console.print(picture.beside(["If nobody else moves:"] + advice + [""] + map_key(picture)))
+  Console.print(picture.beside(["If nobody else moves:"] + advice + [""] + picture.key()))
   for line in describe_rescues(contest.round, at) { Console.print(line) }
 
   loop {

@@ -1,11 +1,10 @@
-// The rules and the map's key, as they're told to the player.
+// The help, which is printed at the start and whenever the player asks for it.
 import ./children { Child }
-import ./drawing { Picture }
 import ./reports { names }
 import ./round { last_turn }
 import ./scores { betrayal_points, rescue_points, scoring_range, shelter_points }
 
-pub fn rules() -> Text {
+pub fn help_text() -> Text {
   """
     From small to large, the hiders are {names(Child.all)}.
     The only cover is a larger child. In each of {last_turn} turns:
@@ -39,14 +38,4 @@ pub fn rules() -> Text {
     "free Ben +{rescue_points} fails 1/3" means that one of the three looks would spoil it.
     Type help or quit at any time.
     """
-}
-
-pub fn map_key(picture: Picture) -> List<Text> {
-  var key: List<Text> = [
-    "@ seeker, A free, a caught",
-    if picture.looks.size == 1 { ". in view" } else { ". in one look, : in more" },
-    "# caught cover for {picture.measure.title}",
-  ]
-  if picture.hiders.any(hider => not hider.is_caught) { key.push("+ cover that can still move") }
-  key
 }

@@ -1,10 +1,10 @@
-// The sight lines worked out for a human hider, as the computer hiders have them.
+// The forecasts, as a human hider reads them.
 import ./children { Child }
 import ./commands { Stride }
+import ./forecast { StepForecast, forecast_rescues, forecast_step }
 import ./plain { Heading, Spot }
-import ./round { Round, looks }
-import ./scores { creeping_points, reward }
-import ./verdicts { covers, judge }
+import ./round { Round, look_count }
+import ./scores { creeping_points }
 
 // A line for each step that the hider at position `at` could try, if nobody else were to move.
 pub fn describe_steps(round: Round, at: Size) -> List<Text> {
@@ -13,48 +13,37 @@ pub fn describe_steps(round: Round, at: Size) -> List<Text> {
     word = stride.heading?.letters else "stay"
     to = stride.from(round.hiders[at].spot) else return "{word.pad_end(4)} -"
     if round.step_refusal(at, to) is not none { return "{word.pad_end(4)} -" }
-    "{word.pad_end(4)} {describe_safety(round, at, to)}{describe_victims(round, at, to)}"
+    step = forecast_step(round, at, to)
+    "{word.pad_end(4)} {describe_safety(round.seeker.spot, step)}{describe_victims(step)}"
   })
 }
 
 // A line for each rescue that the hider at position `at` could try, if nobody else were to move.
 pub fn describe_rescues(round: Round, at: Size) -> List<Text> {
-  round.open_rescues(at).map(attempt => {
-    outcomes = looks(round.seeker).map(look => round.judge_rescue(look, attempt))
-    spoiled = outcomes.count(rescue => not rescue.has_worked)
-    "free {outcomes[0].captive.title} +{reward(outcomes[0])} fails {spoiled}/{outcomes.size}"
+  forecast_rescues(round, at).map(rescue => {
+    spoiling = look_count - rescue.allowing
+    "free {rescue.captive.title} +{rescue.points} fails {spoiling}/{look_count}"
   })
 }
 
-fn describe_safety(round: Round, at: Size, to: Spot) -> Text {
-  child = round.hiders[at].child
-  others = round.hiders.filter(other => other.child != child)
-  in_the_way = covers(round.seeker.spot, others, child.at(to))
-  watching = looks(round.seeker).count(look => look.has_in_view(to))
-  paces = Size(round.seeker.spot.paces_to(to))
-  is_always_in_view = watching == looks(round.seeker).size
-
+fn describe_safety(eye: Spot, step: StepForecast) -> Text {
   // These are the least that the step scores, so they're only doubled if no look can miss the spot.
-  points = "+{creeping_points(paces, is_hidden: is_always_in_view)}".pad_end(3)
+  least = creeping_points(Size(eye.paces_to(step.to)), is_hidden: step.watching == look_count)
+  points = "+{least}".pad_end(3)
 
-  if watching == 0 { return "{points} out of view" }
-  if not in_the_way.is_empty() { return "{points} behind {initials(in_the_way)}" }
-  if is_always_in_view { return "seen for sure" }
-  "{points} risk {watching}/{looks(round.seeker).size}"
+  if step.watching == 0 { return "{points} out of view" }
+  if step.is_safe() {
+    return "{points} behind {initials(step.covers.map(cover => cover.child))}"
+  }
+
+  if step.is_doomed() { return "seen for sure" }
+  "{points} risk {step.risk()}/{look_count}"
 }
 
 // Names those whom the step would betray, if the seeker looked their way.
-fn describe_victims(round: Round, at: Size, to: Spot) -> Text {
-  var after = copy round.hiders
-  after[at].spot = to
-  victims = after.filter(other => {
-    not other.is_caught and looks(round.seeker).any(look => {
-      judge(look, round.before_steps, after, other).fate is :caught(traitors)
-        and traitors.has(after[at].child)
-    })
-  })
-
-  if victims.is_empty() { "" } else { ", exposes {initials(victims.map(victim => victim.child))}" }
+fn describe_victims(step: StepForecast) -> Text {
+  victims = step.effects.filter(effect => effect.kind is :betrayal).map(effect => effect.child)
+  if victims.is_empty() { "" } else { ", exposes {initials(victims)}" }
 }
 
 // Whole names wouldn't fit beside the map in 80 columns, and nor would spaces in a long list.

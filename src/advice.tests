@@ -3,7 +3,8 @@ import ./children { Hider }
 import ./commands { parse_stride }
 import ./drawing { overview }
 import ./plain { middle }
-import ./scenes { free, scene, spot, statue }
+import ./round { looks }
+import ./scenes { Places, crowd, free, placed, scene, spot, statue }
 import ./scores { points_from }
 import ./sight { Pose, hides }
 
@@ -31,19 +32,6 @@ test "straight ahead there's no escape, and straight behind no danger" {
   expect describe_steps(round, 0).last() == expected
 }
 
-// The seeker has just stopped in the middle. A child whose spot is taken is left out.
-fn crowd(facing: Heading, everyone: [Hider]) -> Round {
-  var hiders = List<Hider>()
-  for hider in everyone {
-    if hider.spot == middle or hiders.any(other => other.spot == hider.spot) { continue }
-    hiders.push(hider)
-  }
-
-  var round = Round.new(Pose { spot: middle, facing }, hiders)
-  round.walk(middle)
-  round
-}
-
 // Takes the step while nobody else moves, and returns what it scores at each look that misses it.
 fn scored_by_step(take round: Round, child: Child, to: Spot) -> List<Int> {
   round.step(to)
@@ -62,17 +50,11 @@ fn scored_by_step(take round: Round, child: Child, to: Spot) -> List<Int> {
   scored
 }
 
-type Near = Int where -4 <= it <= 4
-
 test "the points that are shown for a step are the least that it scores, if the hider stays free" (
   facing: Heading,
-  places: [(Near, Near, Bool); 7],
+  places: Places,
 ) {
-  var round = crowd(facing, Child.all.map(child => {
-    (east, north, is_caught) = places[Int(child)]
-    Hider { child, spot: spot(east, north), is_caught }
-  }))
-
+  var round = crowd(facing, placed(places))
   while round.stage is :step(at) {
     hider = round.hiders[at]
     for line in describe_steps(round, at) {

@@ -2,6 +2,7 @@ import ./plain { Heading }
 import ./referee
 import ./round { round_at }
 import ./scenes { free, scene, spot, statue }
+import ./sight { Pose, hides }
 import ./verdicts { Fate }
 
 // The step that the hider at `at` chooses, once those before them have stood still.
@@ -19,9 +20,9 @@ test "a hider in the open steps behind a caught child" {
 }
 
 test "a hider doesn't count on a smaller child" {
-  dev = Child.dev.at(spot(0, 4))
-  expect chance_of_cover(plain.middle, [statue(:ada, 0, 3)], dev) == 0.0
-  expect chance_of_cover(plain.middle, [statue(:gus, 0, 3)], dev) == 1.0
+  (dev, ada, gus) = (free(:dev, 0, 4), statue(:ada, 0, 3), statue(:gus, 0, 3))
+  expect chance_of_cover(forecast_step(scene([ada, dev]), 1, dev.spot)) == 0.0
+  expect chance_of_cover(forecast_step(scene([dev, gus]), 0, dev.spot)) == 1.0
 }
 
 test "a hider who's safe behind the seeker's back creeps closer" {

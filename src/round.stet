@@ -20,6 +20,9 @@ const rescue_paces = 1
 // How far the seeker can turn before a look, in eighths of a circle.
 pub const max_swivel = 1
 
+// How many looks the seeker has to choose from.
+pub const look_count = 2 * max_swivel + 1
+
 // What happens next. A step names its hider by their position in `hiders`.
 pub type Stage = walk | step(Size) | look | over
 
@@ -250,10 +253,7 @@ pub fn looks(seeker: Pose) -> List<Pose> {
     result.has(look) == (look.spot == seeker.spot and can_swivel(seeker.facing, look.facing))
   }
 
-  List.filled_by(2 * max_swivel + 1, at => Pose {
-    ..seeker,
-    facing: seeker.facing.turned(at - max_swivel),
-  })
+  List.filled_by(look_count, at => Pose { ..seeker, facing: seeker.facing.turned(at - max_swivel) })
 }
 
 // The look is judged before anyone is freed.

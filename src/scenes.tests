@@ -19,6 +19,30 @@ pub fn scene(take hiders: List<Hider>) -> Round {
   Round.new(Pose { spot: middle, facing: :north }, hiders)
 }
 
+// The seeker has just stopped in the middle. A child whose spot is taken is left out.
+pub fn crowd(facing: Heading, everyone: [Hider]) -> Round {
+  var hiders = List<Hider>()
+  for hider in everyone {
+    if hider.spot == middle or hiders.any(other => other.spot == hider.spot) { continue }
+    hiders.push(hider)
+  }
+
+  var round = Round.new(Pose { spot: middle, facing }, hiders)
+  round.walk(middle)
+  round
+}
+
+// For a test to draw: each child's place near the middle, and whether they're caught.
+pub type Places = [(Near, Near, Bool); 7]
+pub type Near = Int where -4 <= it <= 4
+
+pub fn placed(places: Places) -> List<Hider> {
+  Child.all.map(child => {
+    (east, north, is_caught) = places[Int(child)]
+    Hider { child, spot: spot(east, north), is_caught }
+  })
+}
+
 // Plays a turn up to its look. Everyone stays where they are, but for the steps that are listed.
 // Each of `rescues` is a rescuer, and whom they try to free.
 pub fn scurry(edit round: Round, steps: [(Child, Spot)], rescues: [(Child, Child)] = []) {

@@ -7,16 +7,6 @@ spec fn destination(round: Round, at: Size, move: Move) -> Spot {
   if move is :step(to) { to } else { round.hiders[at].spot }
 }
 
-spec fn would_catch(round: Round, look: Pose, at: Size, to: Spot) -> Bool {
-  look.has_in_view(to) and every other, cover in round.hiders {
-    other == at or not hides(look.spot, cover.figure(), round.hiders[at].child.at(to))
-  }
-}
-
-spec fn is_safe(round: Round, at: Size, to: Spot) -> Bool {
-  every look in looks(round.seeker) { not would_catch(round, look, at, to) }
-}
-
 spec fn has_safe_move(round: Round, at: Size) -> Bool {
   any to: Spot {
     round.step_refusal(at, to) is none and is_safe(round, at, to)
@@ -34,18 +24,6 @@ spec fn risks_the_round(round: Round, at: Size, to: Spot) -> Bool {
   can_save_the_round(round, at) and not is_safe(round, at, to)
 }
 
-spec fn is_doomed(round: Round, at: Size, to: Spot) -> Bool {
-  every look in looks(round.seeker) { would_catch(round, look, at, to) }
-}
-
-spec fn covers_a_free_child(round: Round, at: Size, spot: Spot) -> Bool {
-  any other, hider in round.hiders {
-    other != at
-      and not hider.is_caught
-      and hides(round.seeker.spot, round.hiders[at].child.at(spot), hider.figure())
-  }
-}
-
 // They could be safe, but go where they're sure to be caught, and are nobody's cover before or
 // after.
 spec fn is_vain_sacrifice(round: Round, at: Size, to: Spot) -> Bool {
@@ -55,16 +33,8 @@ spec fn is_vain_sacrifice(round: Round, at: Size, to: Spot) -> Bool {
     and not covers_a_free_child(round, at, to)
 }
 
-spec fn would_free(round: Round, look: Pose, attempt: Attempt) -> Bool {
-  is_within_reach(round.hiders, attempt) and goes_unseen(look, round.hiders, attempt)
-}
-
 spec fn could_rescue(round: Round, at: Size) -> Bool {
   any attempt: Attempt { attempt.rescuer == at and could_work(round, attempt) }
-}
-
-spec fn could_work(round: Round, attempt: Attempt) -> Bool {
-  any look in looks(round.seeker) { would_free(round, look, attempt) }
 }
 
 // One look that would allow it is enough for a loyal child, and the others need all three.

@@ -1,0 +1,86 @@
+// "What if I stood there?" A forecast says what a hider's move would come to, over the looks that
+// are open to the seeker, and supposing that nobody else moves.
+//
+// The advice and the computer hiders both get their facts here, and only use them differently. The
+// advice shows the least that a step scores for creeping, and names its cover and its victims. A
+// computer hider rules steps out by the same facts, and then weighs the rest by their average
+// points, allowing that cover who's free may step away.
+part proofs/forecast
+
+import ./children { Child, Hider }
+import ./plain { Spot }
+import ./round { Attempt, Round, goes_unseen, is_within_reach, look_count, looks }
+import ./scores { reward }
+import ./sight { Pose, hides }
+import ./verdicts { is_covered }
+
+pub data StepForecast {
+  to: Spot,
+  watching: Int,          // How many of the looks would have that spot in view.
+  covers: List<Hider>,    // Those who'd hide the hider there, smallest first.
+  effects: List<Effect>,  // What the step would do to the other free children, smallest first.
+}
+
+// The step would hide or betray `child` at each look that has them in view, and there's at least
+// one of those.
+pub data Effect { child: Child, kind: EffectKind, watching: Int }
+pub type EffectKind = shelter | betrayal
+
+// How many of the looks would catch the hider.
+pub fn StepForecast.risk(self) -> Int {
+  if @covers.is_empty() { @watching } else { 0 }
+}
+
+pub fn StepForecast.is_safe(self) -> Bool { @risk() == 0 }
+pub fn StepForecast.is_doomed(self) -> Bool { @risk() == look_count }
+
+// What would happen if the hider at position `at` stepped to that spot, or stayed on it.
+pub fn forecast_step(round: Round, at: Size, to: Spot) -> StepForecast {
+  claim result.to == to
+  claim result.is_safe() == is_safe(round, at, to)
+  claim result.is_doomed() == is_doomed(round, at, to)
+  claim if not result.effects.is_empty() {
+    covers_a_free_child(round, at, round.hiders[at].spot) or covers_a_free_child(round, at, to)
+  }
+
+  (eye, hider, open) = (round.seeker.spot, round.hiders[at], looks(round.seeker))
+  var lineup = copy round.hiders
+  lineup[at].spot = to
+
+  effects = lineup.filter_map(other => {
+    if other.is_caught or other.child == hider.child { return none }
+    kind = try effect_on(other, eye, hider, to, lineup)
+    watching = count_watching(open, other.spot)
+    if watching == 0 { none } else { Effect { child: other.child, kind, watching } }
+  })
+
+  covers = lineup.filter(other => hides(eye, other.figure(), hider.child.at(to)))
+  StepForecast { to, watching: count_watching(open, to), covers, effects }
+}
+
+// What it does to `other` when `hider` goes to `to`, which leaves everyone as `lineup` has them.
+fn effect_on(other: Hider, eye: Spot, hider: Hider, to: Spot, lineup: [Hider]) -> EffectKind? {
+  if hides(eye, hider.child.at(to), other.figure()) { return :shelter }
+  was_cover = hides(eye, hider.figure(), other.figure())
+  if was_cover and not is_covered(eye, lineup, other.figure()) { :betrayal } else { none }
+}
+
+fn count_watching(open: [Pose], spot: Spot) -> Int { open.count(look => look.has_in_view(spot)) }
+
+pub data RescueForecast {
+  attempt: Attempt,
+  captive: Child,
+  points: Int,    // What it would earn if it worked.
+  allowing: Int,  // How many of the looks would let it work.
+}
+
+// A forecast for each rescue that the hider at position `at` could try, smallest captive first.
+pub fn forecast_rescues(round: Round, at: Size) -> List<RescueForecast> {
+  round.open_rescues(at).map(attempt => forecast_rescue(round, attempt))
+}
+
+fn forecast_rescue(round: Round, attempt: Attempt) -> RescueForecast {
+  outcomes = looks(round.seeker).map(look => round.judge_rescue(look, attempt))
+  allowing = outcomes.count(rescue => rescue.has_worked)
+  RescueForecast { attempt, captive: outcomes[0].captive, points: reward(outcomes[0]), allowing }
+}

@@ -12,23 +12,31 @@ import ./plain { Spot }
 import ./round { Attempt, Round, hider_paces, last_turn, look_count, looks }
 import ./scores { betrayal_points, creeping_points, shelter_points }
 
-// `fear` is how many points a child would give to stay free for each turn that's left, and `spite`
-// is how much a betrayal's points are worth to them. `devotion` is how many points they'd give to
-// see another child freed, and they don't bother with a rescue unless `odds` of the looks allow it.
-pub table Temper | fear: F64 | spite: F64 | devotion: F64 | odds: Int {
-  timid          | 8.0       | 0.0        | 0.0           | 3
-  loyal          | 4.0       | -1.0       | 40.0          | 1
-  bold           | 1.5       | 0.5        | 0.0           | 3
-  sly            | 4.0       | 2.0        | 0.0           | 3
+// - `fear` is how many points a child would give to stay free, for each turn that's left.
+// - `spite` is how much each of a betrayal's points is worth to them.
+// - `devotion` is how many points they'd give to see another child freed.
+// - `looks_needed` is how many of the looks have to allow a rescue before they'll try it.
+// - `rescues_first` is whether they then stay put for it, whatever a step would be worth.
+pub table Temper | fear: F64 | spite: F64 | devotion: F64 | looks_needed: Int
+    | rescues_first: Bool {
+  timid | 8.0 | 0.0  | 0.0  | 3 | false
+  loyal | 4.0 | -1.0 | 40.0 | 1 | true
+  bold  | 1.5 | 0.5  | 0.0  | 3 | false
+  sly   | 4.0 | 2.0  | 0.0  | 3 | false
 }
 
 pub type Move = step(Spot) | free(Child)
 
-// A hider who stays put tries a rescue too, if there's one that's worth their while. A loyal one
-// stays put for it, whatever a step would be worth, unless that would throw the round away.
+// The hider at position `at` decides in this order:
+// 1. They rule out the steps that would throw the round away.
+// 2. If they put a rescue first, and may stay put for one, they rule out the other steps too.
+// 3. They take the best step that's left.
+// 4. If that's to stay put, they try a rescue, so long as enough of the looks allow one.
 pub fn choose_move(round: Round, at: Size, temper: Temper, edit rng: random.Rng) -> Move {
   require round.stage == :step(at)
 
+  claim round.step_refusal(at, destination(round, at, result)) is none
+  claim sensible_steps(round, at).has(destination(round, at, result))
   claim not risks_the_round(round, at, destination(round, at, result))
   claim not is_vain_sacrifice(round, at, destination(round, at, result))
   claim if temper is :loyal and could_rescue(round, at) {
@@ -41,27 +49,35 @@ pub fn choose_move(round: Round, at: Size, temper: Temper, edit rng: random.Rng)
     }
   }
 
-  here = round.hiders[at].spot
-  to = choose_step(round, at, temper, edit rng)
-  would_stay = to == here or (temper is :loyal and sensible_steps(round, at).has(here))
-  if would_stay and best_rescue(round, at, temper) is some(rescue) { return :free(rescue.captive) }
+  (here, rescue) = (round.hiders[at].spot, best_rescue(round, at, temper))
+  var choices = sensible_steps(round, at)
+  if temper.rescues_first and rescue is not none and choices.has(here) { choices = [here] }
 
-  :step(to)
+  to = best_step(round, at, choices, temper, edit rng)
+  if to == here and rescue is some(best) { :free(best.captive) } else { :step(to) }
 }
 
-// Chooses a step for the hider at position `at`.
-pub fn choose_step(round: Round, at: Size, temper: Temper, edit rng: random.Rng) -> Spot {
-  require round.stage == :step(at)
+// Luck adds up to this many points to a step's worth, so that close calls can go either way.
+const luck_points = 0.5
 
-  claim round.step_refusal(at, result) is none
-  claim sensible_steps(round, at).has(result)
+fn best_step(
+  round: Round,
+  at: Size,
+  choices: [Spot],
+  temper: Temper,
+  edit rng: random.Rng,
+) -> Spot {
+  require not choices.is_empty()
 
-  sensible = sensible_steps(round, at)
-  var best = sensible[0], best_worth = -F64.infinity()
+  claim choices.has(result)
+
+  var best = choices[0], best_worth = -F64.infinity()
   for to in open_steps(round, at) {
     // Every open step draws its luck, so that ruling one out doesn't shift the draws that follow.
-    worth = step_worth(round, at, to, temper) + 0.5 * rng.float()
-    if sensible.has(to) and worth > best_worth { (best, best_worth) = (to, worth) }
+    luck = luck_points * rng.float()
+    if not choices.has(to) { continue }
+    worth = step_worth(round, at, to, temper) + luck
+    if worth > best_worth { (best, best_worth) = (to, worth) }
   }
 
   best
@@ -119,15 +135,21 @@ fn step_worth(round: Round, at: Size, to: Spot, temper: Temper) -> F64 {
 // The chance that the seeker chooses one of that many looks.
 fn chance_of(some_looks: Int) -> F64 { F64(some_looks) / F64(look_count) }
 
+// A hider's guess at the chance that a free child who's covering them steps away.
+const sidestep_chance = 0.3
+
 // Anyone who's big enough to be cover steps later, so only the caught are sure to stay.
 fn chance_of_cover(step: StepForecast) -> F64 {
   var let_down = 1.0
   for cover in step.covers {
-    let_down *= if cover.is_caught { 0.0 } else { 0.3 }
+    let_down *= if cover.is_caught { 0.0 } else { sidestep_chance }
   }
 
   1.0 - let_down
 }
+
+// How quickly the outlook worsens with each pace to safety. At ten paces it's half as good.
+const worry_per_pace = 0.1
 
 // How good a place this is for the turns to come, up to 1. It's best to be near cover, or failing
 // that near the seeker, whose back is then easy to get around.
@@ -138,7 +160,7 @@ fn outlook(round: Round, at: Size, to: Spot) -> F64 {
     if is_larger { paces = min(paces, other.spot.paces_to(to)) }
   }
 
-  1.0 / (1.0 + 0.1 * F64(paces))
+  1.0 / (1.0 + worry_per_pace * F64(paces))
 }
 
 // What the step earns from the children whom it would shelter or betray.
@@ -164,7 +186,7 @@ fn worth_as_rescuer(round: Round, at: Size, to: Spot, temper: Temper) -> F64 {
     + (nearest.map(paces => temper.devotion / F64(1 + paces)) else 0.0)
 }
 
-// The best of the rescues that have good enough odds.
+// The best of the rescues that enough of the looks allow.
 fn best_rescue(round: Round, at: Size, temper: Temper) -> RescueForecast? {
   claim if result is some(rescue) {
     rescue.attempt.rescuer == at and is_worth_trying(round, rescue.attempt, temper)
@@ -172,7 +194,7 @@ fn best_rescue(round: Round, at: Size, temper: Temper) -> RescueForecast? {
 
   claim if temper is :loyal and could_rescue(round, at) { result is not none }
 
-  hopeful = forecast_rescues(round, at).filter(rescue => rescue.allowing >= temper.odds)
+  hopeful = forecast_rescues(round, at).filter(rescue => rescue.allowing >= temper.looks_needed)
   hopeful.max_by(rescue => rescue_worth(rescue, temper))
 }
 

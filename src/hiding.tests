@@ -10,7 +10,8 @@ fn chosen(take hiders: List<Hider>, at: Size, temper: Temper) -> Spot {
   var round = scene(hiders), rng = random.new(each(1..4))
   round.walk(round.seeker.spot)
   while round.stage is :step(next) and next < at { round.step(round.hiders[next].spot) }
-  choose_step(round, at, temper, edit rng)
+  :step(to) = choose_move(round, at, temper, edit rng) else panic("nobody can be freed")
+  to
 }
 
 test "a hider in the open steps behind a caught child" {

@@ -3,7 +3,7 @@
 import random
 import ./children { Child, Hider }
 import ./contest { Contest, computer_seeker }
-import ./hiding { Temper, choose_move, choose_step }
+import ./hiding { Temper, choose_move }
 import ./plain { Heading, Spot }
 import ./referee
 import ./round { Glimpse, Round }
@@ -283,7 +283,10 @@ fn Story.step(edit self, player: Hider, tactic: Tactic) {
       :step(spot) => spot
       :free(captive) => return @try_to_free(question, captive)
     }
-    :helps => choose_step(@contest.round, Int(player.child), :timid, edit rng)
+    :helps => match choose_move(@contest.round, Int(player.child), :timid, edit rng) {
+      :step(spot) => spot
+      :free(_) => panic("the referee found nobody to free")
+    }
     :runs(heading) => {
       way = ways[Int(heading)]
       if way.from(player.spot) is some(spot) and @step_refusal(player, way) is none {

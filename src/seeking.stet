@@ -169,13 +169,17 @@ fn Hunch.doubt_capture(edit self, pose: Pose, statues: [Hider]) {
   }
 }
 
-// Ground that looks empty may be hidden by someone who's hidden too, so a little doubt is left.
+// Ground that looks empty may be hidden by someone who's hidden too, so a spot there keeps this
+// share of its chance.
+const lingering_doubt = 0.01
+
+// For a child whom this look didn't see. The spots where it should have become less likely.
 fn Hunch.rule_out(edit self, pose: Pose, statues: [Hider]) {
   claim @child == old @child
   claim if (old self).is_unsighted() { @is_unsighted() }
 
   for at, spot in plain.spots {
-    if @would_be_seen(pose, statues, spot) { @chances[at] *= 0.01 }
+    if @would_be_seen(pose, statues, spot) { @chances[at] *= lingering_doubt }
   }
 
   total = @chances.sum() + @still_caught
@@ -196,11 +200,14 @@ fn Hunch.has_cover(self, eye: Spot, statues: [Hider], spot: Spot) -> Bool {
 // around their cover, and wouldn't bother to go and look.
 const standing_still = 0.3
 
+// How many times as appealing the seeker takes a spot to be, if it has cover.
+const appeal_of_cover = 50.0
+
 // Spreads a hunch by one step, supposing that hiders make for cover and creep closer.
 fn after_steps(hunch: Hunch, eye: Spot, statues: [Hider]) -> List<F64> {
   appeal = plain.spots.map(spot => {
     closeness = 1.0 / F64(1 + eye.paces_to(spot))
-    if hunch.has_cover(eye, statues, spot) { 50.0 * closeness } else { closeness }
+    if hunch.has_cover(eye, statues, spot) { appeal_of_cover * closeness } else { closeness }
   })
 
   var chances = hunch.chances.map(chance => standing_still * chance)

@@ -11,7 +11,7 @@ pub fn describe_steps(round: Round, at: Size) -> List<Text> {
   strides = Heading.all.map(heading => Stride { heading }) + [Stride { heading: none }]
   strides.map(stride => {
     word = stride.heading?.letters else "stay"
-    to = stride.from(round.hiders[at].spot) else return "{word.pad_end(4)} -"
+    to = stride.from(round.hiders[at].spot) catch _ { return "{word.pad_end(4)} -" }
     if round.step_refusal(at, to) is not none { return "{word.pad_end(4)} -" }
     step = forecast_step(round, at, to)
     "{word.pad_end(4)} {describe_safety(round.seeker.spot, step)}{describe_victims(step)}"

@@ -60,7 +60,7 @@ test "the points that are shown for a step are the least that it scores, if the 
     for line in describe_steps(round, at) {
       [word, points, ..] = line.words().list() else panic("a line has a step and its advice")
       if points == "-" { continue }
-      to = parse_stride([word])?.from(hider.spot) else panic("advice is for a step on the plain")
+      to = (parse_stride([word]) else panic("advice is for a step")).from(hider.spot)
       expect points.to_int() == scored_by_step(round, hider.child, to).min()
     }
 

@@ -1,17 +1,21 @@
 // What the player can type.
 import ./children { Child }
 import ./plain { Heading, Spot }
+import ./round { Refusal }
 
 pub type Role = seeker | hider(Child) | watcher
 
 // A heading to step in, or none to stay put.
 pub data Stride { heading: Heading? }
 
-// Returns none if that's off the plain.
-pub fn Stride.from(self, spot: Spot) -> Spot? {
+pub fn Stride.from(self, spot: Spot) -> Spot {
   heading = @heading else return spot
   plain.spot_at(spot.east + heading.eastward, spot.north + heading.northward)
+    else fail Refusal.off_the_plain
 }
+
+// What a hider asks to do with their go.
+pub type Command = step(Stride) | free(Child)
 
 pub fn parse_role(words: [Text]) -> Role? {
   [word] = words else return none
@@ -29,10 +33,12 @@ pub fn parse_stride(words: [Text]) -> Stride? {
   Stride { heading: if word == "stay" { none } else { try parse_heading(word) } }
 }
 
-// Reads "free ben".
-pub fn parse_rescue(words: [Text]) -> Child? {
-  ["free", name] = words else return none
-  Child.from_name(name)
+// Reads a step, or a rescue such as "free ben".
+pub fn parse_command(words: [Text]) -> Command? {
+  match words {
+    ["free", name] => :free(try Child.from_name(name))
+    else => :step(try parse_stride(words))
+  }
 }
 
 // Reads a step and then a look, as in "ne left" or "stay nw". With no look the seeker keeps

@@ -1,6 +1,7 @@
 // The plain as lines of text, with north at the top.
 import ./children { Child, Hider }
 import ./plain { Spot, half_height, half_width }
+import ./round { looks }
 import ./sight { Pose, hides }
 import ./verdicts { is_covered }
 
@@ -23,6 +24,11 @@ pub fn seeker_view(seeker: Pose, hiders: [Hider]) -> Picture {
   claim every hider in result.hiders { hider.is_caught }
 
   Picture { ..overview(seeker, hiders), hiders: hiders.filter(hider => hider.is_caught) }
+}
+
+// What a human hider is shown before their step: every look that may come, and their own cover.
+pub fn hider_view(seeker: Pose, hiders: [Hider], player: Child) -> Picture {
+  Picture { eye: seeker.spot, looks: looks(seeker), hiders, measure: player, player }
 }
 
 pub fn Picture.lines(self) -> List<Text> {

@@ -4,16 +4,17 @@ part proofs/play
 import io
 import ./advice { describe_rescues, describe_steps }
 import ./children { Child }
-import ./commands { Role, parse_rescue, parse_role, parse_search, parse_stride }
+import ./commands { Role, Stride, parse_command, parse_role, parse_search }
 import ./contest { Contest, computer_seeker }
-import ./drawing { Picture, overview, seeker_view }
+import ./drawing { Picture, hider_view, overview, seeker_view }
 import ./help { help_text }
+import ./plain { Heading }
 import ./reports {
   describe_call, describe_ending, describe_look, describe_look_to_seeker, describe_looks,
   describe_refusal, describe_walk,
 }
 import ./round {
-  Glimpse, Round, can_swivel, has_nobody_free_in_sight, has_same_standing, last_turn, looks,
+  Glimpse, Refusal, Round, can_swivel, has_nobody_free_in_sight, has_same_standing, last_turn,
 }
 import ./seeking { Seeker, is_among }
 import ./sight { Pose }
@@ -135,6 +136,7 @@ fn hide_or_watch(seed: Int, player: Child?, edit input: io.Reader) {
     contest.walk(plan.spot) catch _ { panic("the computer seeker's walk is allowed") }
     contest.scurry(player)
     if contest.round.stage is :step(at) {
+      show_choices(contest.round, at)
       ask_step(edit contest, at, edit input)
       contest.scurry(player)
     }
@@ -167,6 +169,15 @@ fn hide_or_watch(seed: Int, player: Child?, edit input: io.Reader) {
 
 fn show(picture: Picture) { Console.print(picture.beside(picture.key())) }
 
+// The map and the advice, for the hider at position `at`.
+fn show_choices(round: Round, at: Size) {
+  picture = hider_view(round.seeker, round.hiders, round.hiders[at].child)
+  advice = describe_steps(round, at)
+  Console.print("The next look will be {describe_looks(round.seeker)}.")
+  Console.print(picture.beside(["If nobody else moves:"] + advice + [""] + picture.key()))
+  for line in describe_rescues(round, at) { Console.print(line) }
+}
+
 // Returns the words of the reply in lower case, once it's neither help nor quit.
 fn ask(question: Str, edit input: io.Reader) -> List<Text> {
   loop {
@@ -189,45 +200,22 @@ fn ask_role(edit input: io.Reader) -> Role {
   }
 }
 
+// Asks the hider at position `at` until they give a move that's allowed, and makes it.
 fn ask_step(edit contest: Contest, at: Size, edit input: io.Reader) {
   claim has_same_standing(old contest.round, contest.round)
 
   hider = contest.round.hiders[at]
-  picture = Picture {
-    eye: contest.round.seeker.spot,
-    looks: looks(contest.round.seeker),
-    hiders: contest.round.hiders,
-    measure: hider.child,
-    player: hider.child,
-  }
-
-  Console.print("The next look will be {describe_looks(contest.round.seeker)}.")
-  advice = describe_steps(contest.round, at)
-  Console.print(picture.beside(["If nobody else moves:"] + advice + [""] + picture.key()))
-  for line in describe_rescues(contest.round, at) { Console.print(line) }
-
+  question = "Your step, {hider.child.title}? (n, ne, e, se, s, sw, w, nw or stay)"
   loop {
-    words = ask("Your step, {hider.child.title}? (n, ne, e, se, s, sw, w, nw or stay)", edit input)
-    if parse_rescue(words) is some(captive) {
-      contest.try_to_free(captive) catch refusal {
-        Console.print(describe_refusal(refusal))
-        continue
-      }
-
-      return
-    }
-
-    stride = parse_stride(words) else {
+    command = parse_command(ask(question, edit input)) else {
       Console.print("That isn't a step.")
       continue
     }
 
-    to = stride.from(hider.spot) else {
-      Console.print("That's off the plain.")
-      continue
-    }
-
-    contest.step(to) catch refusal {
+    match command {
+      :step(stride) => contest.step(stride.from(hider.spot))
+      :free(captive) => contest.try_to_free(captive)
+    } catch refusal {
       Console.print(describe_refusal(refusal))
       continue
     }
@@ -236,8 +224,9 @@ fn ask_step(edit contest: Contest, at: Size, edit input: io.Reader) {
   }
 }
 
+// Asks the seeker until they give a walk and a look that are both allowed.
 fn ask_search(round: Round, edit input: io.Reader) -> Pose {
-  Pose { spot, facing } = round.seeker
+  facing = round.seeker.facing
   question =
     "Your step and look? (such as sw left, stay right, or e to keep facing {facing.letters})"
   loop {
@@ -246,18 +235,19 @@ fn ask_search(round: Round, edit input: io.Reader) -> Pose {
       continue
     }
 
-    to = stride.from(spot) else {
-      Console.print("That's off the plain.")
+    return check_search(round, stride, look) catch refusal {
+      Console.print(describe_refusal(refusal))
       continue
     }
-
-    refusal = if can_swivel(facing, look) { round.walk_refusal(to) } else { :turns_too_far }
-    if refusal is some(reason) {
-      Console.print(describe_refusal(reason))
-    } else {
-      return Pose { spot: to, facing: look }
-    }
   }
+}
+
+// The look is checked now, since the walk can't be taken back once the hiders have stepped.
+fn check_search(round: Round, stride: Stride, look: Heading) -> Pose {
+  to = stride.from(round.seeker.spot)
+  if not can_swivel(round.seeker.facing, look) { fail Refusal.turns_too_far }
+  if round.walk_refusal(to) is some(refusal) { fail refusal }
+  Pose { spot: to, facing: look }
 }
 
 fn ask_to_skip(edit input: io.Reader) -> Bool {

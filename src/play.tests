@@ -25,6 +25,7 @@ fn play_turn(edit contest: Contest, typing: [(Child, Str)], facing: Heading = :n
       continue
     }
 
+    show_choices(contest.round, at)
     with Stdin = FakeStdin.new(typed) {
       var input = io.stdin()
       ask_step(edit contest, at, edit input)

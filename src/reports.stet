@@ -27,6 +27,7 @@ pub fn describe_looks(seeker: Pose) -> Text {
 
 pub fn describe_refusal(refusal: Refusal) -> Text {
   match refusal {
+    :off_the_plain => "That's off the plain."
     :too_far => "That's too far."
     :taken_by(child) => "{child.title} is standing there."
     :taken_by_seeker => "The seeker is standing there."

@@ -27,6 +27,7 @@ pub const look_count = 2 * max_swivel + 1
 pub type Stage = walk | step(Size) | look | over
 
 pub type Refusal =
+  | off_the_plain
   | too_far
   | taken_by(Child)
   | taken_by_seeker

@@ -8,7 +8,7 @@ import ./commands { Role, Stride, parse_command, parse_role, parse_search }
 import ./contest { Contest, computer_seeker }
 import ./drawing { Picture, hider_view, overview, seeker_view }
 import ./help { help_text }
-import ./plain { Heading }
+import ./plain { Heading, Spot }
 import ./reports {
   describe_call, describe_ending, describe_look, describe_look_to_seeker, describe_looks,
   describe_refusal, describe_walk,
@@ -18,7 +18,7 @@ import ./round {
 }
 import ./seeking { Seeker, is_among }
 import ./sight { Pose }
-import ./verdicts { is_in_plain_sight }
+import ./verdicts { Findings, is_in_plain_sight }
 
 // The player has typed quit, or their input has ended.
 type Quit {}
@@ -52,119 +52,120 @@ fn seek(seed: Int, edit input: io.Reader) {
   }
 
   Console.print("\nHere's where everyone ended up.")
-  show(overview(contest.round.seeker, contest.round.hiders))
+  show_overview(contest.round, none)
   Console.print("\n" + describe_ending(contest, none))
 }
 
+// This holds both the computer seeker and the whole round, so it's where the seeker could cheat.
+// Its claims cover the helpers that it calls, and their terms are in proofs/play.stet.
 fn hide_or_watch(seed: Int, player: Child?, edit input: io.Reader) {
-  // This holds both the computer seeker and the whole round, so it's where the seeker could cheat.
-  // It walks and looks just as it planned.
-  claim before Round.walk(_, to) { last Seeker.plan returned planned and to == planned.spot }
-  claim before Round.look(_, facing) {
-    last Seeker.plan returned planned and facing == planned.facing
-  }
+  // The seeker walks and looks just as it planned, and can't draw a plan again if it would miss.
+  claim before Round.walk(_, to) { is_planned_walk(to) }
+  claim before Round.look(_, facing) { is_planned_look(facing) }
+  claim before Seeker.plan(_) { has_planned_and_noticed_once_a_look() }
 
   // It's only given a glimpse of the round as the latest look left it, and no peek between looks.
-  claim before Seeker.notice(_, glimpse) {
-    last Round.look(looked) returned _
-      and last Round.glimpse(glimpsed) returned latest
-      and glimpsed == looked
-      and glimpse == latest
-  }
-
-  claim before Round.glimpse(glimpsed) { last Round.look(looked) returned _ and looked == glimpsed }
+  claim before Round.glimpse(glimpsed) { is_as_the_look_left_it(glimpsed) }
+  claim before Seeker.notice(_, glimpse) { is_of_the_latest_look(glimpse) }
 
   // It starts from the seed, and nothing changes it but its own planning and those glimpses.
   claim computer_seeker.calls.size <= 1
   claim before computer_seeker(given) { given == seed }
-  claim before Seeker.plan(planner) {
-    (Seeker.notice never called
-        and last computer_seeker returned fresh
-        and identical(planner, fresh))
-      or (last Seeker.notice(noticed) returned _ and identical(planner, noticed))
-  }
-
-  claim before Seeker.notice(noticer, _) {
-    last Seeker.plan(planner) returned _ and identical(noticer, planner)
-  }
-
-  // It plans once and notices once for each look, so a plan that would miss can't be drawn again.
-  claim before Seeker.plan(_) {
-    Seeker.plan.calls.size == Round.look.calls.size
-      and Seeker.notice.calls.size == Round.look.calls.size
-  }
+  claim before Seeker.plan(planner) { is_fresh_or_as_it_last_noticed(planner) }
+  claim before Seeker.notice(noticer, _) { is_as_it_last_planned(noticer) }
 
   // Its call comes from that same memory and glimpse, once for each look but the last.
-  claim before Seeker.quarry(caller, glimpse) {
-    last Seeker.notice(noticed, latest) returned _
-      and identical(caller, noticed)
-      and glimpse == latest
-  }
-
+  claim before Seeker.quarry(caller, glimpse) { has_just_noticed(caller, glimpse) }
   claim before describe_call(named) { last Seeker.quarry returned quarry and named == quarry }
-  claim before describe_call(_) {
-    last Round.look(looked) returned _ and looked.stage is not :over
-  }
-
+  claim before describe_call(_) { is_round_going_on() }
   claim before Seeker.plan(_) { describe_call.calls.size == Round.look.calls.size }
 
-  // Nobody who's standing in plain sight is named.
-  claim before describe_call(named) {
-    last Round.look(looked) returned _ and every hider in looked.hiders {
-      if is_in_plain_sight(looked.seeker, looked.hiders, hider) { not named.has(hider.child) }
-    }
-  }
-
-  // Somebody is named, and so is everyone who has never been caught.
+  // The call names somebody, nobody in plain sight, and everyone who has never been caught.
   claim before describe_call(named) { not named.is_empty() }
-  claim before describe_call(named) {
-    last Round.look(looked) returned _ and every child in Child.all {
-      if looked.has_never_caught(child) { named.has(child) }
-    }
-  }
+  claim before describe_call(named) { has_nobody_in_plain_sight(named) }
+  claim before describe_call(named) { has_all_who_were_never_caught(named) }
 
-  var contest = Contest.new(seed), seeker = computer_seeker(seed), is_skipping = false
-  while contest.round.stage is not :over {
+  var contest = Contest.new(seed), seeker = computer_seeker(seed), audience = Audience { player }
+  loop {
     invariant misses_nobody(seeker, contest.round)
 
     plan = seeker.plan()
-    Console.print("\n" + describe_walk(contest.round.turn, contest.round.seeker.spot, plan.spot))
-    if contest.round.hiders.any(hider => player == hider.child and hider.spot == plan.spot) {
-      Console.print("You duck around the seeker, to the spot that they left.")
-    }
-
+    report_walk(contest.round, plan.spot, player)
     contest.walk(plan.spot) catch _ { panic("the computer seeker's walk is allowed") }
-    contest.scurry(player)
-    if contest.round.stage is :step(at) {
-      show_choices(contest.round, at)
-      ask_step(edit contest, at, edit input)
-      contest.scurry(player)
-    }
-
+    move_hiders(edit contest, player, edit input)
     found = contest.look(plan.facing) catch _ { panic("the computer seeker's look is allowed") }
+
     glimpse = contest.round.glimpse()
     proof a_free_child_is_unseen(contest.round, glimpse)
     prove misses_nobody(seeker, contest.round)
     seeker.notice(glimpse)
 
-    // A player who's still hiding, or has just been freed, gets the map with their next step.
-    is_hiding = contest.round.hiders.any(hider => player == hider.child and not hider.is_caught)
-    if is_hiding { is_skipping = false }
-    is_over = contest.round.stage is :over
-    if is_over or not (is_hiding or is_skipping) {
-      show(Picture { ..overview(contest.round.seeker, contest.round.hiders), player })
-    }
-
-    Console.print(describe_look(contest, found, player))
-    if not is_over {
-      proof a_call_misses_nobody(seeker, contest.round, glimpse)
-      Console.print(describe_call(seeker.quarry(glimpse)))
-    }
-
-    if not (is_over or is_hiding or is_skipping) { is_skipping = ask_to_skip(edit input) }
+    if contest.round.stage is :over { return report_last_look(contest, found, player) }
+    proof a_call_misses_nobody(seeker, contest.round, glimpse)
+    audience.report_look(contest, found, seeker.quarry(glimpse), edit input)
   }
+}
 
+// For a walk that the seeker is about to take.
+fn report_walk(round: Round, to: Spot, player: Child?) {
+  Console.print("\n" + describe_walk(round.turn, round.seeker.spot, to))
+  if round.hiders.any(hider => player == hider.child and hider.spot == to) {
+    Console.print("You duck around the seeker, to the spot that they left.")
+  }
+}
+
+// Gives each free hider their go, and asks the player for theirs.
+fn move_hiders(edit contest: Contest, player: Child?, edit input: io.Reader) {
+  claim has_same_standing(old contest.round, contest.round)
+
+  contest.scurry(player)
+  if contest.round.stage is :step(at) {
+    show_choices(contest.round, at)
+    ask_step(edit contest, at, edit input)
+    contest.scurry(player)
+  }
+}
+
+// Whoever is reading a round that the computer seeks in. With no player, they only watch.
+type Audience { player: Child?, mode: Mode = :watching }
+
+type Mode =
+  | hiding    // They're free, so they get their map with their next step.
+  | watching  // They get a map and a pause with each look.
+  | skipping  // They get neither, unless they're freed.
+
+// For a look that doesn't end the round. The seeker then calls out for `quarry`.
+fn Audience.report_look(
+  edit self,
+  contest: Contest,
+  found: Findings,
+  quarry: [Child],
+  edit input: io.Reader,
+) {
+  is_free = contest.round.hiders.any(hider => @player == hider.child and not hider.is_caught)
+  @mode = next_mode(@mode, is_free)
+
+  if @mode is :watching { show_overview(contest.round, @player) }
+  Console.print(describe_look(contest, found, @player))
+  Console.print(describe_call(quarry))
+  if @mode is :watching and ask_to_skip(edit input) { @mode = :skipping }
+}
+
+table next_mode(mode: Mode, is_free: Bool) -> Mode {
+  _                    | true  => :hiding
+  :hiding or :watching | false => :watching
+  :skipping            | false => :skipping
+}
+
+// The last look always has its map, and has no call.
+fn report_last_look(contest: Contest, found: Findings, player: Child?) {
+  show_overview(contest.round, player)
+  Console.print(describe_look(contest, found, player))
   Console.print("\n" + describe_ending(contest, player))
+}
+
+fn show_overview(round: Round, player: Child?) {
+  show(Picture { ..overview(round.seeker, round.hiders), player })
 }
 
 fn show(picture: Picture) { Console.print(picture.beside(picture.key())) }

@@ -43,26 +43,52 @@ pub fn forecast_step(round: Round, at: Size, to: Spot) -> StepForecast {
     covers_a_free_child(round, at, round.hiders[at].spot) or covers_a_free_child(round, at, to)
   }
 
-  (eye, hider, open) = (round.seeker.spot, round.hiders[at], looks(round.seeker))
   var lineup = copy round.hiders
   lineup[at].spot = to
+  (eye, open) = (round.seeker.spot, looks(round.seeker))
+  covers = lineup.filter(other => hides(eye, other.figure(), lineup[at].figure()))
+  prove covers.is_empty() == every other, cover in round.hiders {
+    other == at or not hides(eye, cover.figure(), round.hiders[at].child.at(to))
+  }
 
-  effects = lineup.filter_map(other => {
-    if other.is_caught or other.child == hider.child { return none }
-    kind = try effect_on(other, eye, hider, to, lineup)
-    watching = count_watching(open, other.spot)
-    if watching == 0 { none } else { Effect { child: other.child, kind, watching } }
-  })
-
-  covers = lineup.filter(other => hides(eye, other.figure(), hider.child.at(to)))
+  effects = effects_of_step(eye, open, round.hiders[at], to, lineup)
   StepForecast { to, watching: count_watching(open, to), covers, effects }
 }
 
-// What it does to `other` when `hider` goes to `to`, which leaves everyone as `lineup` has them.
-fn effect_on(other: Hider, eye: Spot, hider: Hider, to: Spot, lineup: [Hider]) -> EffectKind? {
-  if hides(eye, hider.child.at(to), other.figure()) { return :shelter }
-  was_cover = hides(eye, hider.figure(), other.figure())
-  if was_cover and not is_covered(eye, lineup, other.figure()) { :betrayal } else { none }
+// `hider` goes to `to`, which leaves everyone as `lineup` has them.
+fn effects_of_step(
+  eye: Spot,
+  open: [Pose],
+  hider: Hider,
+  to: Spot,
+  lineup: [Hider],
+) -> List<Effect> {
+  claim if not result.is_empty() {
+    any other in lineup {
+      not other.is_caught
+        and other.child != hider.child
+        and (hides(eye, hider.figure(), other.figure())
+          or hides(eye, hider.child.at(to), other.figure()))
+    }
+  }
+
+  var effects = List<Effect>()
+  for other in lineup {
+    if other.is_caught or other.child == hider.child { continue }
+    kind: EffectKind = if hides(eye, hider.child.at(to), other.figure()) {
+      :shelter
+    } else if hides(eye, hider.figure(), other.figure())
+        and not is_covered(eye, lineup, other.figure()) {
+      :betrayal
+    } else {
+      continue
+    }
+
+    watching = count_watching(open, other.spot)
+    if watching > 0 { effects.push(Effect { child: other.child, kind, watching }) }
+  }
+
+  effects
 }
 
 fn count_watching(open: [Pose], spot: Spot) -> Int { open.count(look => look.has_in_view(spot)) }
@@ -80,6 +106,12 @@ pub fn forecast_rescues(round: Round, at: Size) -> List<RescueForecast> {
 }
 
 fn forecast_rescue(round: Round, attempt: Attempt) -> RescueForecast {
+  claim result.attempt == attempt and result.captive == round.hiders[attempt.captive].child
+  claim (result.allowing > 0)
+    == any look in looks(round.seeker) { goes_unseen(look, round.hiders, attempt) }
+  claim (result.allowing >= 3)
+    == every look in looks(round.seeker) { goes_unseen(look, round.hiders, attempt) }
+
   outcomes = looks(round.seeker).map(look => round.judge_rescue(look, attempt))
   allowing = outcomes.count(rescue => rescue.has_worked)
   RescueForecast { attempt, captive: outcomes[0].captive, points: reward(outcomes[0]), allowing }

@@ -189,7 +189,9 @@ fn worth_as_rescuer(round: Round, at: Size, to: Spot, temper: Temper) -> F64 {
 // The best of the rescues that enough of the looks allow.
 fn best_rescue(round: Round, at: Size, temper: Temper) -> RescueForecast? {
   claim if result is some(rescue) {
-    rescue.attempt.rescuer == at and is_worth_trying(round, rescue.attempt, temper)
+    rescue.attempt.rescuer == at
+      and is_worth_trying(round, rescue.attempt, temper)
+      and rescue.captive == round.hiders[rescue.attempt.captive].child
   }
 
   claim if temper is :loyal and could_rescue(round, at) { result is not none }

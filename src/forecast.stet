@@ -47,6 +47,8 @@ pub fn forecast_step(round: Round, at: Size, to: Spot) -> StepForecast {
   lineup[at].spot = to
   (eye, open) = (round.seeker.spot, looks(round.seeker))
   covers = lineup.filter(other => hides(eye, other.figure(), lineup[at].figure()))
+
+  // The lineup has the hider too, but nobody is their own cover.
   prove covers.is_empty() == every other, cover in round.hiders {
     other == at or not hides(eye, cover.figure(), round.hiders[at].child.at(to))
   }

@@ -15,14 +15,13 @@ import ./scores { betrayal_points, creeping_points, shelter_points }
 // - `fear` is how many points a child would give to stay free, for each turn that's left.
 // - `spite` is how much each of a betrayal's points is worth to them.
 // - `devotion` is how many points they'd give to see another child freed.
-// - `looks_needed` is how many of the looks have to allow a rescue before they'll try it.
+// - `min_looks` is how many of the looks have to allow a rescue before they'll try it.
 // - `rescues_first` is whether they then stay put for it, whatever a step would be worth.
-pub table Temper | fear: F64 | spite: F64 | devotion: F64 | looks_needed: Int
-    | rescues_first: Bool {
-  timid | 8.0 | 0.0  | 0.0  | 3 | false
-  loyal | 4.0 | -1.0 | 40.0 | 1 | true
-  bold  | 1.5 | 0.5  | 0.0  | 3 | false
-  sly   | 4.0 | 2.0  | 0.0  | 3 | false
+pub table Temper | fear: F64 | spite: F64 | devotion: F64 | min_looks: Int | rescues_first: Bool {
+  timid          | 8.0       | 0.0        | 0.0           | 3              | false
+  loyal          | 4.0       | -1.0       | 40.0          | 1              | true
+  bold           | 1.5       | 0.5        | 0.0           | 3              | false
+  sly            | 4.0       | 2.0        | 0.0           | 3              | false
 }
 
 pub type Move = step(Spot) | free(Child)
@@ -196,7 +195,7 @@ fn best_rescue(round: Round, at: Size, temper: Temper) -> RescueForecast? {
 
   claim if temper is :loyal and could_rescue(round, at) { result is not none }
 
-  hopeful = forecast_rescues(round, at).filter(rescue => rescue.allowing >= temper.looks_needed)
+  hopeful = forecast_rescues(round, at).filter(rescue => rescue.allowing >= temper.min_looks)
   hopeful.max_by(rescue => rescue_worth(rescue, temper))
 }
 

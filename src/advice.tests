@@ -4,14 +4,13 @@ import ./commands { parse_stride }
 import ./drawing { overview }
 import ./plain { middle }
 import ./round { looks }
-import ./scenes { Places, crowd, free, placed, scene, spot, statue }
+import ./scenes { Places, crowd, free, placed, play_to_go, scene, spot, statue, take_goes }
 import ./scores { points_from }
 import ./sight { Pose, hides }
 
 test "the advice covers each step" {
   var round = scene([free(:ada, 2, 7), free(:dev, 2, 6), statue(:gus, 0, 4)])
-  round.walk(round.seeker.spot)
-  round.step(round.hiders[0].spot)
+  play_to_go(edit round, :dev)
   expect describe_steps(round, 1) == [
     "n    -",
     "ne   +0  risk 2/3, exposes A",
@@ -28,14 +27,13 @@ test "the advice covers each step" {
 test "straight ahead there's no escape, and straight behind no danger" {
   (north, expected) = each((3, "stay seen for sure"), (-3, "stay +3  out of view"))
   var round = scene([free(:ada, 0, north)])
-  round.walk(round.seeker.spot)
+  play_to_go(edit round, :ada)
   expect describe_steps(round, 0).last() == expected
 }
 
 // Takes the step while nobody else moves, and returns what it scores at each look that misses it.
 fn scored_by_step(take round: Round, child: Child, to: Spot) -> List<Int> {
-  round.step(to)
-  while round.stage is :step(at) { round.step(round.hiders[at].spot) }
+  take_goes(edit round, [(child, to)])
 
   var scored = List<Int>()
   for look in looks(round.seeker) {

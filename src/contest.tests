@@ -6,7 +6,7 @@ pub fn staged(take hiders: List<Hider>) -> Contest {
 }
 
 // Plays a turn with computer hiders, and has the referee check it.
-fn Contest.play_turn(edit self, plan: Pose) {
+fn Contest.play_refereed_turn(edit self, plan: Pose) {
   start = copy @round.hiders
   @walk(plan.spot)
   before_steps = copy @round.hiders
@@ -38,7 +38,7 @@ test "computer children play a round to its end without a refused move" {
   seed = each(-1, 0, 1, 2, 3, Int.max_value())
   var contest = Contest.new(seed), seeker = computer_seeker(seed)
   while contest.round.stage is not :over {
-    contest.play_turn(seeker.plan())
+    contest.play_refereed_turn(seeker.plan())
     seeker.notice(contest.round.glimpse())
   }
 
@@ -51,7 +51,7 @@ test "the referee agrees, however the seeker wanders" (seed: Int, moves: List<(H
     if contest.round.stage is :over { break }
     Pose { spot, facing } = contest.round.seeker
     to = plain.spot_at(spot.east + way.eastward, spot.north + way.northward) else spot
-    contest.play_turn(Pose {
+    contest.play_refereed_turn(Pose {
       spot: if contest.round.walk_refusal(to) is none { to } else { spot },
       facing: if round.can_swivel(facing, wish) { wish } else { facing },
     })

@@ -1,23 +1,47 @@
 import ./plain { Heading }
 import ./referee
 import ./round { round_at }
-import ./scenes { free, scene, spot, statue }
+import ./scenes { free, play_to_go, position_of, scene, spot, statue }
 import ./sight { Pose, hides }
 import ./verdicts { Fate }
 
-// The step that the hider at `at` chooses, once those before them have stood still.
-fn chosen(take hiders: List<Hider>, at: Size, temper: Temper) -> Spot {
-  var round = scene(hiders), rng = random.new(each(1..4))
-  round.walk(round.seeker.spot)
-  while round.stage is :step(next) and next < at { round.step(round.hiders[next].spot) }
-  :step(to) = choose_move(round, at, temper, edit rng) else panic("nobody can be freed")
-  to
+// It's `child`'s go. The seeker has walked to `eye`, and those before `child` have stood still.
+data Go {
+  turn: Int = 1,
+  eye: Spot = plain.middle,
+  facing: Heading = :north,
+  hiders: List<Hider>,
+  child: Child,
 }
+
+fn Go.at(self) -> Size { position_of(@child, @hiders) }
+
+fn Go.round(self) -> Round {
+  var round = round_at(@turn, Pose { spot: @eye, facing: @facing }, @hiders)
+  play_to_go(edit round, @child)
+  round
+}
+
+// Each move that the child makes, over many draws of their luck.
+fn Go.moves(self, temper: Temper, draws: Int = 100) -> List<Move> {
+  round = @round()
+  var moves = List<Move>()
+  for seed in 1..=draws {
+    var rng = random.new(seed)
+    _ = moves.push_unique(choose_move(round, @at(), temper, edit rng))
+  }
+
+  moves
+}
+
+fn step(east: Int, north: Int) -> Move { :step(spot(east, north)) }
 
 test "a hider in the open steps behind a caught child" {
   gus = statue(:gus, 0, 3)
-  to = chosen([free(:ada, 2, 4), gus], 0, each(Temper.all))
-  expect hides(plain.middle, gus.figure(), Child.ada.at(to))
+  go = Go { hiders: [free(:ada, 2, 4), gus], child: :ada }
+  for move in go.moves(each(Temper.all)) {
+    expect move is :step(to) and hides(plain.middle, gus.figure(), Child.ada.at(to))
+  }
 }
 
 test "a hider doesn't count on a smaller child" {
@@ -27,62 +51,43 @@ test "a hider doesn't count on a smaller child" {
 }
 
 test "a hider who's safe behind the seeker's back creeps closer" {
-  expect chosen([free(:ada, 0, -4)], 0, each(Temper.all)).north == -4 + hider_paces
+  go = Go { hiders: [free(:ada, 0, -4)], child: :ada }
+  for move in go.moves(each(Temper.all)) {
+    expect move is :step(to) and to.north == -4 + hider_paces
+  }
 }
 
 test "a sly child sidesteps, and a loyal one stands by the child behind" {
   // Gus has no cover and can't get out of view, so all that he can change is Ada's fate.
-  line = [free(:ada, 2, 7), free(:gus, 2, 6)]
+  ada = free(:ada, 2, 7)
+  go = Go { hiders: [ada, free(:gus, 2, 6)], child: :gus }
   (temper, is_cover) = each((Temper.sly, false), (Temper.loyal, true))
-  expect hides(plain.middle, Child.gus.at(chosen(line, 1, temper)), line[0].figure()) == is_cover
-}
-
-// Ada's move, as she goes first.
-fn first_move(take hiders: List<Hider>, temper: Temper) -> Move {
-  var round = scene(hiders), rng = random.new(each(1..4))
-  round.walk(round.seeker.spot)
-  choose_move(round, 0, temper, edit rng)
+  for move in go.moves(temper) {
+    expect move is :step(to) and hides(plain.middle, Child.gus.at(to), ada.figure()) == is_cover
+  }
 }
 
 test "any child frees one who's beside them, if no look can spoil it" {
-  expect first_move([free(:ada, 0, -1), statue(:gus, 0, -2)], each(Temper.all)) == :free(:gus)
+  go = Go { hiders: [free(:ada, 0, -1), statue(:gus, 0, -2)], child: :ada }
+  expect go.moves(each(Temper.all)) == [:free(:gus)]
 }
 
 test "only a loyal child tries a rescue that a look may spoil, and nobody a hopeless one" {
   temper = each(Temper.all)
-  move = first_move([free(:ada, 1, -1), statue(:gus, 1, 0)], temper)
-  expect (move == :free(:gus)) == (temper == :loyal)
-  expect first_move([free(:ada, 0, 3), statue(:gus, 0, 2)], temper) is :step(_)
+  risky = Go { hiders: [free(:ada, 1, -1), statue(:gus, 1, 0)], child: :ada }
+  for move in risky.moves(temper) { expect (move == :free(:gus)) == (temper == :loyal) }
+
+  hopeless = Go { hiders: [free(:ada, 0, 3), statue(:gus, 0, 2)], child: :ada }
+  for move in hopeless.moves(temper) { expect move is :step(_) }
 }
 
 test "a loyal child gives up creeping to reach a caught one" {
-  hiders = [statue(:ada, 0, -5), free(:gus, 0, -3)]
-  expect chosen(hiders, 1, :loyal).north == -4
-  expect chosen(hiders, 1, each(:timid, :bold, :sly)).north == -2
+  // In turn 1 the two are worth nearly the same, and luck can tip it. Later there's less to lose.
+  (turn, draws) = each((1, 3), (5, 100))
+  go = Go { turn, hiders: [statue(:ada, 0, -5), free(:gus, 0, -3)], child: :gus }
+  for move in go.moves(:loyal, draws) { expect move is :step(to) and to.north == -4 }
+  for move in go.moves(each(:timid, :bold, :sly)) { expect move is :step(to) and to.north == -2 }
 }
-
-// The seeker has walked, and those before `child` have stood still.
-data Go { turn: Int, eye: Spot, facing: Heading, hiders: List<Hider>, child: Child }
-
-fn Go.round(self) -> Round {
-  var round = round_at(@turn, Pose { spot: @eye, facing: @facing }, @hiders)
-  round.walk(@eye)
-  while round.stage is :step(at) and at < Int(@child) { round.step(round.hiders[at].spot) }
-  round
-}
-
-// Each move that the child makes, over many draws of their luck.
-fn Go.moves(self, temper: Temper) -> List<Move> {
-  round = @round()
-  var moves = List<Move>(), rng = random.new(1)
-  for _ in 0..100 {
-    _ = moves.push_unique(choose_move(round, Int(@child), temper, edit rng))
-  }
-
-  moves
-}
-
-fn step(east: Int, north: Int) -> Move { :step(spot(east, north)) }
 
 test "the last free child keeps behind their cover in the last turn" {
   hiders = [
@@ -132,7 +137,7 @@ test "the last free child still frees someone in the last turn, if staying is sa
     statue(:finn, 4, -7),
     statue(:gus, 0, -2),
   ]
-  go = Go { turn: 20, eye: plain.middle, facing: :north, hiders, child: :ada }
+  go = Go { turn: 20, hiders, child: :ada }
   expect go.moves(:loyal) == [:free(:gus)]
 
   var round = go.round()
@@ -213,7 +218,7 @@ fn huddle(edit rng: random.Rng) -> Go {
 }
 
 fn Go.steps(self) -> List<Spot> {
-  @hiders[Int(@child)].spot.within(1).filter(to => {
+  @hiders[@at()].spot.within(1).filter(to => {
     to != @eye and @hiders.all(hider => hider.child == @child or hider.spot != to)
   })
 }
@@ -221,10 +226,10 @@ fn Go.steps(self) -> List<Spot> {
 // What the referee finds for `child` at each look, if the mover goes to `to` and nobody else moves.
 fn Go.fates(self, to: Spot, child: Child) -> List<Fate> {
   var lineup = copy @hiders
-  lineup[Int(@child)].spot = to
+  lineup[@at()].spot = to
   [-1, 0, 1].map(eighths => {
     look = Pose { spot: @eye, facing: @facing.turned(eighths) }
-    referee.fate(look, @hiders, lineup, lineup[Int(child)])
+    referee.fate(look, @hiders, lineup, lineup[position_of(child, lineup)])
   })
 }
 
@@ -242,7 +247,7 @@ test "a child who could be safe only faces certain capture to hide or betray som
   var rng = random.new(seed)
   for _ in 0..100 {
     go = huddle(edit rng)
-    (round, at) = (go.round(), Int(go.child))
+    (round, at) = (go.round(), go.at())
     here = go.hiders[at].spot
     if go.steps().all(to => go.catches(to) > 0) { continue }
     for temper in Temper.all {
@@ -266,7 +271,7 @@ test "a step is only ruled out where the referee finds that it throws the round 
       open.filter(to => go.catches(to) < 3 or go.would_be_named(to))
     }
 
-    expect sensible_steps(go.round(), Int(go.child)) == expected
+    expect sensible_steps(go.round(), go.at()) == expected
   }
 }
 

@@ -1,4 +1,4 @@
-import ./scenes { free, scene, scurry, spot, statue }
+import ./scenes { free, play_to_look, scene, spot, statue }
 
 // A round that starts at a later turn.
 pub fn round_at(turn: Int, seeker: Pose, take hiders: List<Hider>) -> Round {
@@ -11,7 +11,7 @@ fn Round.caught(self) -> List<Child> {
 
 fn caught_by_look(take hiders: List<Hider>, facing: Heading) -> List<Child> {
   var round = scene(hiders)
-  scurry(edit round, [])
+  play_to_look(edit round)
   _ = round.look(facing)
   round.caught()
 }
@@ -31,7 +31,7 @@ test "a child in the open is safe until the seeker faces them" {
 
 test "a caught child gets no step, and is still cover" {
   var round = scene([free(:ada, 0, 4), statue(:gus, 0, 2)])
-  scurry(edit round, [(:gus, spot(1, 2))])
+  play_to_look(edit round, [(:gus, spot(1, 2))])
   _ = round.look(:north)
   expect round.hiders[1].spot == spot(0, 2) and round.caught() == [:gus]
 }
@@ -64,7 +64,7 @@ test "the round ends when everyone is caught, or after the last turn" {
   (north, turns) = each((4, 1), (-4, 20))
   var round = scene([free(:ada, 0, north)])
   for _ in 0..turns {
-    scurry(edit round, [])
+    play_to_look(edit round)
     _ = round.look(:north)
   }
 
@@ -74,7 +74,7 @@ test "the round ends when everyone is caught, or after the last turn" {
 // Ada tries to free Ben, and the seeker looks north. Returns who's caught after that.
 fn caught_after_rescue(take hiders: List<Hider>) -> List<Child> {
   var round = scene(hiders)
-  scurry(edit round, [], [(:ada, :ben)])
+  play_to_look(edit round, rescues: [(:ada, :ben)])
   has_worked =
     round.look(:north).rescues == [Rescue { rescuer: :ada, captive: :ben, has_worked: true }]
   expect has_worked == not round.caught().has(:ben)
@@ -105,26 +105,26 @@ test "only a caught child who's one pace away can be tried" {
 
 test "a try lasts for one look only" {
   var round = scene([free(:ada, 0, 3), statue(:ben, 0, 2)])
-  scurry(edit round, [], [(:ada, :ben)])
+  play_to_look(edit round, rescues: [(:ada, :ben)])
   _ = round.look(:northeast)
-  scurry(edit round, [])
+  play_to_look(edit round)
   expect round.look(:east).rescues == [] and round.caught() == [:ben]
 }
 
 test "a freed child steps in the next turn, and can be caught and freed again" {
   var round = scene([free(:ada, 2, 0), statue(:gus, 3, 1)])
   for to in [spot(2, 1), spot(3, 1), spot(2, 1)] {
-    scurry(edit round, [], [(:ada, :gus)])
+    play_to_look(edit round, rescues: [(:ada, :gus)])
     _ = round.look(:northwest)
     expect round.caught() == []
-    scurry(edit round, [])
+    play_to_look(edit round)
     _ = round.look(:north)
 
     // Ada slips out of view while Gus is caught, and comes back as the seeker turns away.
-    scurry(edit round, [(:ada, spot(2, -1)), (:gus, to)])
+    play_to_look(edit round, [(:ada, spot(2, -1)), (:gus, to)])
     _ = round.look(:northeast)
     expect round.caught() == [:gus] and round.hiders[1].spot == to
-    scurry(edit round, [(:ada, spot(2, 0))])
+    play_to_look(edit round, [(:ada, spot(2, 0))])
     _ = round.look(:north)
   }
 }

@@ -43,22 +43,41 @@ pub fn placed(places: Places) -> List<Hider> {
   })
 }
 
-// Plays a turn up to its look. Everyone stays where they are, but for the steps that are listed.
-// Each of `rescues` is a rescuer, and whom they try to free.
-pub fn scurry(edit round: Round, steps: [(Child, Spot)], rescues: [(Child, Child)] = []) {
+// The seeker stands still, and the hiders take their goes, so that the look is next.
+pub fn play_to_look(
+  edit round: Round,
+  steps: [(Child, Spot)] = [],
+  rescues: [(Child, Child)] = [],
+) {
   round.walk(round.seeker.spot)
   take_goes(edit round, steps, rescues)
 }
 
-// The same, once the seeker has walked.
-pub fn take_goes(edit round: Round, steps: [(Child, Spot)], rescues: [(Child, Child)]) {
-  while round.stage is :step(at) {
+// The seeker stands still, and so do the hiders who go before `child`.
+pub fn play_to_go(edit round: Round, child: Child) {
+  round.walk(round.seeker.spot)
+  take_goes(edit round, until: child)
+}
+
+// Plays the goes that are left in this turn, or just those before `until`'s. Everyone stays put,
+// but for the steps that are listed. Each of `rescues` is a rescuer, and whom they try to free.
+pub fn take_goes(
+  edit round: Round,
+  steps: [(Child, Spot)] = [],
+  rescues: [(Child, Child)] = [],
+  until: Child? = none,
+) {
+  while round.stage is :step(at) and until != round.hiders[at].child {
     hider = round.hiders[at]
     if rescues.first_where(rescue => rescue.0 == hider.child) is some((_, captive)) {
-      round.try_to_free(round.hiders.find_where(other => other.child == captive) else panic("who?"))
+      round.try_to_free(position_of(captive, round.hiders))
       continue
     }
 
     round.step(steps.first_where(step => step.0 == hider.child).map(step => step.1) else hider.spot)
   }
+}
+
+pub fn position_of(child: Child, hiders: [Hider]) -> Size {
+  hiders.find_where(hider => hider.child == child) else panic("that child isn't playing")
 }

@@ -1,4 +1,4 @@
-import ./scenes { free, scene, scurry, spot, statue }
+import ./scenes { free, play_to_look, scene, spot, statue }
 
 test "creeping scores from five paces in, and double behind cover" {
   (paces, points) = each((1, 5), (2, 4), (5, 1), (6, 0), (18, 0))
@@ -41,22 +41,22 @@ test "a tie for the lead is shared" {
 test "a rescue scores 5 on top of the look's other points, but only if it works" {
   (north, points) = each((-2, 3 + 5), (2, 6))
   var round = scene([free(:ada, 0, north + north.sign()), statue(:gus, 0, north)])
-  scurry(edit round, [], [(:ada, :gus)])
+  play_to_look(edit round, rescues: [(:ada, :gus)])
   expect points_at_look(round.look(:north), :ada) == points
 }
 
 test "a traitor isn't paid for a rescue, until the child has been caught again without them" {
   var round = scene([free(:ada, 3, 2), free(:gus, 2, 1)])
-  scurry(edit round, [(:gus, spot(3, 0))])
+  play_to_look(edit round, [(:gus, spot(3, 0))])
   expect round.look(:north).verdicts[0].fate == :caught([:gus])
-  scurry(edit round, [(:gus, spot(4, 1))])
+  play_to_look(edit round, [(:gus, spot(4, 1))])
   _ = round.look(:northwest)
 
   // Gus is out of view at 4 paces each time.
   for points in [2, 2 + 5] {
-    scurry(edit round, [], [(:gus, :ada)])
+    play_to_look(edit round, rescues: [(:gus, :ada)])
     expect points_at_look(round.look(:northwest), :gus) == points and not round.hiders[0].is_caught
-    scurry(edit round, [])
+    play_to_look(edit round)
     expect round.look(:north).verdicts[0].fate == :caught([])
   }
 }

@@ -1,19 +1,39 @@
 import ./referee
 import ./round { Round, last_turn }
-import ./scenes { free, scene, scurry, spot, statue, take_goes }
+import ./scenes { free, scene, spot, statue, take_goes }
+
+// A seeker in the middle, who has had each of these looks: a way to face, and who was there.
+fn seeker_after(playing: [Child], looks: [(Heading, List<Hider>)], seed: Int) -> Seeker {
+  var seeker = Seeker.new(Pose { spot: plain.middle, facing: :north }, playing, random.new(seed))
+  for (facing, hiders) in looks {
+    seeker.notice(Round.new(Pose { spot: plain.middle, facing }, hiders).glimpse())
+  }
+
+  seeker
+}
+
+// Plays a turn in which no hider steps, but for those that are listed. Returns the seeker's plan.
+fn Seeker.search_once(
+  edit self,
+  edit round: Round,
+  steps: [(Child, Spot)] = [],
+  rescues: [(Child, Child)] = [],
+) -> Pose {
+  plan = @plan()
+  round.walk(plan.spot)
+  take_goes(edit round, steps, rescues)
+  _ = round.look(plan.facing)
+  @notice(round.glimpse())
+  plan
+}
 
 // Lets the seeker hunt hiders who never step, and returns its plans until one of them is caught.
 fn hunt(take hiders: List<Hider>, seed: Int, turns: Int) -> List<Pose> {
   var round = scene(hiders), plans = List<Pose>()
   var seeker = Seeker.new(round.seeker, round.hiders.map(hider => hider.child), random.new(seed))
   seeker.notice(round.glimpse())
-  while plans.size < turns {
-    plan = seeker.plan()
-    plans.push(plan)
-    round.walk(plan.spot)
-    while round.stage is :step(at) { round.step(round.hiders[at].spot) }
-    if round.look(plan.facing).verdicts.any(verdict => verdict.fate is :caught(_)) { break }
-    seeker.notice(round.glimpse())
+  while plans.size < turns and round.catches.is_empty() {
+    plans.push(seeker.search_once(edit round))
   }
 
   plans
@@ -40,31 +60,6 @@ test "it does the same wherever an unseen child is" (one: Spot, other: Spot, see
   expect plans[0][..both] == plans[1][..both]
 }
 
-// A seeker in the middle, who has had each of these looks: a way to face, and who was there.
-fn seeker_after(playing: [Child], looks: [(Heading, List<Hider>)], seed: Int) -> Seeker {
-  var seeker = Seeker.new(Pose { spot: plain.middle, facing: :north }, playing, random.new(seed))
-  for (facing, hiders) in looks {
-    seeker.notice(Round.new(Pose { spot: plain.middle, facing }, hiders).glimpse())
-  }
-
-  seeker
-}
-
-// Plays a turn in which no hider steps, but for those that are listed. Returns the seeker's plan.
-fn Seeker.play_turn(
-  edit self,
-  edit round: Round,
-  steps: [(Child, Spot)] = [],
-  rescues: [(Child, Child)] = [],
-) -> Pose {
-  plan = @plan()
-  round.walk(plan.spot)
-  take_goes(edit round, steps, rescues)
-  _ = round.look(plan.facing)
-  @notice(round.glimpse())
-  plan
-}
-
 test "it hunts a child whom it finds missing" {
   gus = statue(:gus, 0, 3)
   var seeker = seeker_after([:gus], [(:north, [gus]), (:south, []), (:south, [])], each(1..4))
@@ -73,7 +68,7 @@ test "it hunts a child whom it finds missing" {
   var round = scene([free(:gus, each(-4, 4), 1)])
   seeker.notice(round.glimpse())
   expect seeker.statues() == [] and seeker.hunches[0].chances.sum() > 0.999
-  while round.stage is not :over { _ = seeker.play_turn(edit round) }
+  while round.stage is not :over { _ = seeker.search_once(edit round) }
   expect round.turn <= 3 and seeker.statues() == round.hiders
 }
 
@@ -108,19 +103,19 @@ test "an unseen rescue changes nothing, and it searches on when it remembers cat
 
   // Ada frees Ben, and in the other round she stays.
   var other_round = copy round, other_seeker = copy seeker
-  expect seeker.play_turn(edit round, rescues: [(:ada, :ben)])
-    == other_seeker.play_turn(edit other_round)
+  expect seeker.search_once(edit round, rescues: [(:ada, :ben)])
+    == other_seeker.search_once(edit other_round)
   expect not round.hiders[1].is_caught and other_round.hiders[1].is_caught
   expect seeker.quarry(round.glimpse()) == [:ada]
   expect other_seeker.quarry(other_round.glimpse()) == [:ada]
 
   // With this seed, her step takes her into the next look, which doesn't see Ben or his old spot.
   steps = [(Child.ada, spot(1, -1)), (Child.ben, spot(each(0, 1), -4))]
-  expect seeker.play_turn(edit round, steps) == other_seeker.play_turn(edit other_round, steps)
+  expect seeker.search_once(edit round, steps) == other_seeker.search_once(edit other_round, steps)
   expect not round.seeker.has_in_view(hiders[1].spot) and seeker.statues().size == 7
   expect round.stage == :walk and other_round.stage == :over
 
-  while round.stage is not :over { _ = seeker.play_turn(edit round) }
+  while round.stage is not :over { _ = seeker.search_once(edit round) }
   expect round.hiders.all(hider => hider.is_caught) and round.turn <= 8
 }
 

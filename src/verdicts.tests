@@ -1,8 +1,8 @@
-import ./scenes { free, scene, scurry, spot, statue }
+import ./scenes { free, play_to_look, scene, spot, statue }
 
 fn fates(take hiders: List<Hider>, steps: [(Child, Spot)]) -> List<Fate> {
   var round = scene(hiders)
-  scurry(edit round, steps)
+  play_to_look(edit round, steps)
   round.look(:north).verdicts.map(verdict => verdict.fate)
 }
 

@@ -94,29 +94,61 @@ test "it walks on a spot again once it's sure that the child has gone" {
   expect moved.places(1).has(ada.spot) and not moved.places(1).has(spot(0, -1))
 }
 
-test "an unseen rescue changes nothing, and it searches on when it remembers catching all seven" {
+// The seeker has seen everyone caught but Ada. She's behind its back, and beside Ben.
+fn before_a_rescue() -> (Round, Seeker) {
   var hiders = Child.all.map(child => statue(child, 2 * Int(child) - 8, 7))
   hiders[0] = free(:ada, 1, -2)
   hiders[1] = statue(:ben, 0, -3)
-  var round = scene(hiders), seeker = seeker_after(Child.all, [(:south, [hiders[1]])], seed: 1)
+  round = scene(hiders)
+  var seeker = seeker_after(Child.all, [(:south, [hiders[1]])], seed: 1)
   seeker.notice(round.glimpse())
+  (round, seeker)
+}
+
+// With that seeker's seed, Ada's step takes her into the look that follows the rescue, which
+// doesn't see Ben or his old spot.
+fn steps_after_the_rescue() -> List<(Child, Spot)> {
+  [(:ada, spot(1, -1)), (:ben, spot(each(0, 1), -4))]
+}
+
+test "an unseen rescue changes nothing" {
+  var (round, seeker) = before_a_rescue()
+  var (other_round, other_seeker) = before_a_rescue()
 
   // Ada frees Ben, and in the other round she stays.
-  var other_round = copy round, other_seeker = copy seeker
   expect seeker.search_once(edit round, rescues: [(:ada, :ben)])
     == other_seeker.search_once(edit other_round)
   expect not round.hiders[1].is_caught and other_round.hiders[1].is_caught
   expect seeker.quarry(round.glimpse()) == [:ada]
   expect other_seeker.quarry(other_round.glimpse()) == [:ada]
 
-  // With this seed, her step takes her into the next look, which doesn't see Ben or his old spot.
-  steps = [(Child.ada, spot(1, -1)), (Child.ben, spot(each(0, 1), -4))]
+  steps = steps_after_the_rescue()
   expect seeker.search_once(edit round, steps) == other_seeker.search_once(edit other_round, steps)
-  expect not round.seeker.has_in_view(hiders[1].spot) and seeker.statues().size == 7
   expect round.stage == :walk and other_round.stage == :over
+}
+
+test "it finds a child who was freed just before it caught the last of the others" {
+  var (round, seeker) = before_a_rescue()
+  _ = seeker.search_once(edit round, rescues: [(:ada, :ben)])
+  _ = seeker.search_once(edit round, steps_after_the_rescue())
+  expect not round.seeker.has_in_view(spot(0, -3)) and seeker.statues().size == 7
 
   while round.stage is not :over { _ = seeker.search_once(edit round) }
   expect round.hiders.all(hider => hider.is_caught) and round.turn <= 8
+}
+
+// Ben is on either side in turn, so a seeker who only wanders can't have the luck to face him.
+test "it searches on when it remembers catching all seven" {
+  (side, east) = each((Heading.west, -4), (Heading.east, 4))
+  var hiders = Child.all.map(child => statue(child, 2 * Int(child) - 6, 7))
+  hiders[1] = free(:ben, east, -1)
+  var round = scene(hiders)
+  var seeker = seeker_after(Child.all, [(side, [statue(:ben, east, -1)])], each(1..4))
+  seeker.notice(round.glimpse())
+  expect seeker.statues().size == 7
+
+  while round.stage is not :over { _ = seeker.search_once(edit round) }
+  expect round.hiders[1].is_caught and round.turn <= 2
 }
 
 // Whom the seeker is after, once it has had these looks.

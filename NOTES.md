@@ -31,8 +31,7 @@ None.
 13. A loyal child tries a rescue whenever a look would allow it, unless rule 11 forbids it.
 
 ## Other rules
-- A game is one round, on a plain of 19 by 15 spots that nobody can leave. A diagonal step is one
-  pace.
+- The plain is 19 by 15 spots, and nobody can leave it. A diagonal step is one pace.
 - The seeker starts in the middle, facing north. The hiders start 3 to 6 paces behind, where the
   first look can't reach.
 - A sight line runs from the seeker's spot to the middle of a child, however far away. Children are
@@ -50,10 +49,6 @@ None.
   gone, since they may only be hidden. It hunts and names a child who seems to be missing until it
   sees them again.
 - A caught hider can win on points, and a tie is shared.
-- The map for a hider's step shows their own cover. Any other map shows the cover for the smallest
-  free child, or for Ada once everyone is caught.
-- The advice shows the least that a step scores for creeping if the hider stays free, so it's only
-  doubled when all three looks have the spot in view. It leaves out points for hiding or betraying.
 - In the advice, five or more initials are run together, so that it fits in 80 columns.
 - The final scores run from the highest down, with the smaller child first in a tie.
 - A human seeker is shown no scores and no free hider's place until the round ends. They're told

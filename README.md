@@ -1,13 +1,99 @@
 # Nothing to Hide Behind
 
-Hide-and-seek on an empty plain, where the only cover is the other children, and they can step
-aside. It's played in a terminal, a line at a time, against computer children.
+This is a game of hide-and-seek on an empty plain, where the only cover is the other children, and
+they can step aside. You play it in a terminal, a line at a time, against computer children. You can
+be the seeker or one of the seven hiders, or you can just watch. Hiders line up behind one another,
+score for creeping close to the seeker, and betray each other by sidestepping.
 
-    stet build
-    tmp/main              # asks who you'll be
-    tmp/main --seed 4     # the same seed and the same moves give the same round
+## Building and starting it
+The game is written in Stet. `stet build` builds it as tmp/main, and each run of that plays one
+round. The first line that it prints names the round's seed. If you give that number to `--seed`,
+the same moves give the same round again.
 
-## Playing
+## A first turn
+Build the game, and start it with seed 4.
+
+```sh
+stet build
+tmp/main --seed 4
+```
+
+It prints the help, and asks who you'll be. Type `dev`, and it prints this:
+
+```text
+Turn 1 of 20. The seeker walks southwest.
+The next look will be northwest, north or northeast.
++---------------------------------------+  If nobody else moves:
+| : : : : : : : : : : : : : : : : : : : |  n    +1  risk 1/3
+| : : : : : : : : : : : : : : : : : : : |  ne   +0  risk 1/3
+| : : : : : : : : : : : : : : : : : : : |  e    +0  out of view
+| : : : : : : : : : : : : : : : : : : . |  se   +0  out of view
+| . : : : : : : : : : : : : : : : . . . |  s    +1  out of view
+| . . . : : : : : : : : : : : . . . . . |  sw   -
+| . . . . . : : : : : : : . . . . . . . |  w    +2  out of view
+| . . . . . . . : : : . . . . . . . . . |  nw   +2  risk 1/3
+| . . . . . . . . @ . . . . . . . . . . |  stay +1  out of view
+| . . . . .               . . . . . . . |
+| . .               B      [D]  . . . . |  @ seeker, A free, a caught
+|             A G     F   C           . |  . in one look, : in more
+|               E                       |  # caught cover for Dev
+|                                       |  + cover that can still move
+|                                       |
++---------------------------------------+
+Your step, Dev? (n, ne, e, se, s, sw, w, nw or stay)
+```
+
+Type `w` to creep a pace to the west. The larger children take their steps, and the seeker looks:
+
+```text
+The seeker looks northeast.
+  Ada (sly)      3 (+3)   out of view
+  Ben (bold)     4 (+4)   out of view
+  Cleo (loyal)   2 (+2)   out of view
+  Dev (you)      2 (+2)   out of view
+  Elsa (loyal)   3 (+3)   out of view
+  Finn (timid)   3 (+3)   out of view
+  Gus (sly)      4 (+4)   out of view
+The seeker calls, "I'm coming for Ada, Ben, Cleo, Dev, Elsa, Finn and Gus!"
+```
+
+Each row has a child's temper, their total, what they've just earned, and what became of them. The
+game then goes on to turn 2, and you can type `quit` to leave.
+
+### Reading the map
+North is at the top. The seeker is `@`, and each hider is their initial, which is a capital while
+they're free and a small letter once they're caught. You're the one in brackets.
+
+| Ground | What it means |
+|-|-|
+| blank | No look has this spot in view. |
+| `.` | One look has it in view. |
+| `:` | Two or three of the looks that may come have it in view. |
+| `#` | It's in view, but behind a caught child, who can't move. |
+| `+` | It's in view, but behind a free child, who may step away. |
+
+Cover depends on a child's size, so the key says whose cover is marked. Before your step, the map
+has all three looks that may come, and your own cover. Any other map has just the way that the
+seeker faces, and the cover for the smallest free child, or for Ada once everyone is caught.
+
+### Reading the advice
+Beside the map is a line for each step, which supposes that nobody else moves. In the example, `w`
+is safe and scores 2, while `nw` scores the same but has one look that would catch you.
+
+| Advice | What it means |
+|-|-|
+| `+2` | You score at least 2 for creeping, if you stay free. |
+| `out of view` | None of the three looks has the spot in view. |
+| `risk 1/3` | One of the three looks would catch you. |
+| `seen for sure` | All three would catch you. |
+| `behind G` | A look has the spot in view, but Gus would hide you there. |
+| `exposes A` | The step would betray Ada, if the seeker looked her way. |
+| `-` | The spot is taken, or it's off the plain. |
+
+The points are only doubled when all three looks have the spot in view, and they leave out what you
+might earn by hiding or betraying others.
+
+## The rules
 Type `seeker`, a hider's name, or `watch`. The hiders, from small to large, are Ada, Ben, Cleo, Dev,
 Elsa, Finn and Gus, and only a larger child is cover. In each of 20 turns:
 
@@ -31,10 +117,11 @@ The seeker wins by having all seven caught at once. Otherwise the top score wins
 children will sidestep for the points, loyal ones try not to, and timid ones care nothing for those
 points.
 
-Whatever their temper, computer hiders don't throw the round away. They judge a move as the advice
-does, over the three looks and supposing that nobody else moves. It's *safe* if no look would catch
-them, and *doomed* if all three would. One who has a safe move only makes a doomed one to hide or
-betray someone, and in turn 20 the last free child always makes a safe move if there is one.
+Whatever their temper, computer hiders don't throw the round away. They judge a move by the same
+forecast as the advice, over the three looks and supposing that nobody else moves. It's *safe* if no
+look would catch them, and *doomed* if all three would. One who has a safe move only makes a doomed
+one to hide or betray someone, and in turn 20 the last free child always makes a safe move if there
+is one.
 
 ## Rescues
 In place of a step, a hider can type `free ben`, and stay put. Ben has to be caught and one pace
@@ -71,9 +158,10 @@ round goes on, it names everyone whom it can't see. The call is only talk, and a
 none.
 
 ## What's proved
+`stet prove` checks that the following hold in every round, and not just in those that were tried.
 A child is *in plain sight* when they're in the seeker's view and nobody blocks the line to them.
 
-Looks
+### Looks
 - A look catches exactly the free children who are in plain sight. Walking and stepping catch
   nobody.
 - A nearer, larger child blocks a line exactly when it touches them. So a graze always goes to the
@@ -84,7 +172,7 @@ Looks
 - On a map, empty ground in view counts as cover for a child exactly where a larger child on that
   map blocks the line, and as caught cover exactly where a caught one does.
 
-Moves
+### Moves
 - A walk or a step is accepted exactly when it's one pace at most, to a spot where nobody else
   stands, though the seeker may walk onto a free hider, who ducks. Nobody else moves, and no free
   hider's step is skipped.
@@ -93,13 +181,13 @@ Moves
 - A child never moves while they're caught, and no two children share a spot.
 - The round ends after the 20th look or when everyone is caught at once, and no sooner.
 
-Rescues
+### Rescues
 - A try at a rescue is accepted exactly when the child is caught and one pace away. It moves nobody.
 - A caught child is freed exactly when a free child beside them tried in that turn, and the look had
   neither of them in plain sight.
 - Every try gets a result, and one that worked leaves both children free and side by side.
 
-Scores
+### Scores
 - A rescue earns 5 on top of the look's other points exactly when it works, and the rescuer didn't
   betray that child at their latest catch.
 - Being closer never earns fewer points for creeping, and in scoring range it earns more, if the
@@ -108,7 +196,9 @@ Scores
 - When a look's points are added, each child's total rises by just their own. The leaders are
   exactly those whom nobody outscores.
 
-The computer hiders, whatever their luck
+### The computer hiders, whatever their luck
+- Their forecast calls a step safe exactly when no look would catch them there, and doomed exactly
+  when all three would.
 - In turn 20, the last free one makes a safe move if there is one, and so isn't caught.
 - One who has a safe move only chooses a doomed one if they stand, or would then stand, as a free
   child's cover. That it would really hide or betray that child is only tested.
@@ -116,7 +206,7 @@ The computer hiders, whatever their luck
   step to safety. Nobody chooses one that no look would allow, and the other tempers only choose
   one that no look would spoil.
 
-The computer seeker
+### The computer seeker
 - It starts with no idea where anyone is: every spot is as likely as any other.
 - After each look it's told only where it stands, which way it faces, and who's in plain sight and
   where. With everyone in the same places, it's told the same whoever has been freed.
@@ -140,19 +230,22 @@ steps, look; that the children start apart and in order of size; and that the co
 ask for moves that are allowed.
 
 ## What's only tested
-- Everything that a player reads in a round. Whole rounds in each role are typed into the real
-  program, and compared line for line with a narrator, who works from a referee with a ruler and a
-  protractor. That covers whose cover a map shows, the advice, ducks, refusals, rescues, what
-  each thing scores, the final order and the winner. It also covers each call's names, wording and
-  place in the report.
-- That the longest call fits 80 columns.
-- That the points shown for a step are the least that it scores for creeping, if the hider stays
-  free and nobody else moves, and that the advice fits beside the map in 80 columns.
-- That the computer seeker moves just as one does whose plain holds only the children in sight.
-- That it hunts a missing child, searches on when it remembers catching all seven, and never loses
-  track of a caught child.
-- That a computer hider may still give themselves up to hide or betray someone.
-- How well the computer children otherwise play and rescue, where they start, and the commands.
+`stet test --scripts` runs the tests, which cover the following on the inputs that they try.
+
+- A player reads the truth. Whole rounds in each role are typed into the real program, and compared
+  line for line with a narrator, who works from a referee with a ruler and a protractor. That covers
+  whose cover a map shows, the advice, ducks, refusals, rescues, what each thing scores, the final
+  order and the winner. It also covers each call's names, wording and place in the report.
+- A step's forecast has the same risk, cover and victims as the referee finds.
+- The points shown for a step are the least that it scores for creeping, if the hider stays free and
+  nobody else moves.
+- The longest call fits in 80 columns, and so does the map with the advice beside it.
+- The computer seeker moves just as one does whose plain holds only the children in sight.
+- It hunts a missing child, searches on when it remembers catching all seven, and never loses track
+  of a caught child.
+- A computer hider may still give themselves up to hide or betray someone.
+- The computer children otherwise play and rescue sensibly, and start out of the first look's reach.
+- Commands are read as this page describes, and the first turn above plays as it's shown.
 
 The help is tested for its width and for mentioning rescues, caught cover, the call and the advice's
 words. It also has to give each way that a call goes wrong in watched rounds. The rest of its

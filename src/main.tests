@@ -11,6 +11,8 @@ import ./narrator { Search, Searches, Story, Tactics }
 // For the tests that name no seed.
 const usual_seed = 4
 
+const readme: Str = embed "../README.md"
+
 type Turn = Int where 1 <= it <= 20
 
 fn with_game(scene: fn()) { scenarios.run(main, autostart: false, scene) }
@@ -81,6 +83,15 @@ test "a seed that's made up is printed, and repeats the round" with scenarios {
     seed = title.strip_prefix("NOTHING TO HIDE BEHIND (seed ")?.strip_suffix(")")?.to_int()
       else panic("the title names no seed")
     expect game.exit_code == 0 and game.stdout == transcript("watch\nskip\n", seed)
+  })
+}
+
+// Needs only that README.md's example is copied from the game.
+test "README.md's first turn plays as it's shown" with scenarios {
+  with_game(() => {
+    shown = readme.split_text("```text\n").list()[1..].map(block => block.cut_text("```").0)
+    expect ["tmp/main --seed 4", "Type `dev`", "Type `w`"].all(words => readme.contains(words))
+    expect after_opening(transcript("dev\nw\n", seed: 4)).starts_with("\n{shown.join("")}\nTurn 2 ")
   })
 }
 

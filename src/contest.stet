@@ -3,7 +3,7 @@ import random
 import ./children { Child, Hider }
 import ./hiding { Temper, can_save_the_round, choose_move }
 import ./plain { Heading, Spot, middle }
-import ./round { Round, has_same_standing, looks }
+import ./round { Round, has_nobody_free_in_sight, has_same_standing, looks }
 import ./scores { Scores }
 import ./seeking { Seeker }
 import ./sight { Pose }
@@ -80,7 +80,21 @@ spec fn escapes_the_look(round: Round, at: Size) -> Bool {
   }
 }
 
+// The same children are playing, and nobody has been caught without a record of it.
+pub spec fn follows_a_look(before: Round, after: Round) -> Bool {
+  after.hiders.size == before.hiders.size and every at, hider in after.hiders {
+    hider.child == before.hiders[at].child
+      and if after.has_never_caught(hider.child) {
+        before.has_never_caught(hider.child)
+          and (not hider.is_caught or before.hiders[at].is_caught)
+      }
+  }
+}
+
 pub fn Contest.look(edit self, facing: Heading) -> Findings {
+  claim if succeeds { follows_a_look(old @round, @round) }
+  claim if succeeds { has_nobody_free_in_sight(@round.seeker, @round.hiders) }
+
   found = @round.look(facing)
   @scores.add(found)
   found

@@ -5,7 +5,7 @@ import io
 import ./advice { describe_rescues, describe_steps }
 import ./children { Child }
 import ./commands { Role, Stride, parse_command, parse_role, parse_search }
-import ./contest { Contest, computer_seeker }
+import ./contest { Contest, computer_seeker, follows_a_look }
 import ./drawing { Picture, hider_view, overview, seeker_view }
 import ./help { help_text }
 import ./plain { Heading, Spot }
@@ -93,11 +93,12 @@ fn hide_or_watch(seed: Int, player: Child?, edit input: io.Reader) {
     report_walk(contest.round, plan.spot, player)
     contest.walk(plan.spot) catch _ { panic("the computer seeker's walk is allowed") }
     move_hiders(edit contest, player, edit input)
+    spec before_look = contest.round
     found = contest.look(plan.facing) catch _ { panic("the computer seeker's look is allowed") }
+    proof a_look_misses_nobody(seeker, before_look, contest.round)
 
     glimpse = contest.round.glimpse()
     proof a_free_child_is_unseen(contest.round, glimpse)
-    prove misses_nobody(seeker, contest.round)
     seeker.notice(glimpse)
 
     if contest.round.stage is :over { return report_last_look(contest, found, player) }

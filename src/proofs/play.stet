@@ -67,6 +67,12 @@ spec fn misses_nobody(seeker: Seeker, round: Round) -> Bool {
   }
 }
 
+proof fn a_look_misses_nobody(seeker: Seeker, before: Round, after: Round) {
+  require misses_nobody(seeker, before) and follows_a_look(before, after)
+
+  claim misses_nobody(seeker, after)
+}
+
 proof fn a_free_child_is_unseen(round: Round, glimpse: Glimpse) {
   require round.has_everyone() and has_nobody_free_in_sight(round.seeker, round.hiders)
   require glimpse == round.glimpse()
